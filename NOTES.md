@@ -1,0 +1,18 @@
+# Notes
+
+## Open questions about the spec
+- The spec speaks of bytes, but a simulation's state is usually numbers or records, and Stet can't
+  view bytes as another type. So the state is a list of any plain type, and a range counts items.
+  With `u8`, an item is a byte.
+- The spec doesn't say what a reader's first look reports. It has seen nothing, so that reports the
+  whole state.
+
+## Rules that must always hold
+1. The reader sees one complete published version, byte for byte: never a mix of two, and never a
+   write that hasn't been published.
+2. The reader gets the newest version, and never an older one than before.
+3. The ranges that the reader is given cover every byte that changed since its last look, including
+   changes in versions that it skipped.
+4. The writer never loses a write: after it publishes, it carries on from exactly what it published.
+5. A recycled copy is sent only the ranges that it missed, unless a full copy is cheaper.
+6. Neither side holds the other up: the lock is held only to swap two pointers.
