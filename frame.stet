@@ -1,0 +1,82 @@
+// One of the three copies of the state, and how it catches up with a newer one.
+//
+// When version n is published, one of the other two copies has version n - 1. The third has an
+// older version, the "base", which stays the same for as long as the reader holds on to it. Those
+// are the only two versions that anyone can ask for the changes since. So two sets of ranges are
+// all the history that's needed, however far behind the reader falls.
+
+import ./range_set { BlockShift, Range, RangeSet }
+
+pub type Frame<T: Plain> {
+  pub readonly items: List<T>,
+  // In the writer's draft, this is the version that it will be published as.
+  pub readonly version: Int,
+  base_version: Int,
+  since_previous: RangeSet,
+  // In a draft, this only goes up to the previous version. `finish` adds the rest.
+  since_base: RangeSet,
+}
+
+// Returns version 0.
+pub fn Frame.new(take items: List<T>, shift: BlockShift) -> Frame<T> {
+  unchanged = RangeSet.new(items.size, shift)
+  Frame { items, version: 0, base_version: 0, since_previous: unchanged, since_base: unchanged }
+}
+
+// Returns a draft of version 1.
+pub fn Frame.first_draft(take items: List<T>, shift: BlockShift) -> Frame<T> {
+  var draft = Frame.new(items, shift)
+  draft.version = 1
+  draft
+}
+
+// This is the writer's only way to change a draft's items, so no change goes unrecorded.
+pub inline fn Frame.range_to_edit(edit self, start: Size, end: Size) -> edit [T] {
+  require start <= end <= @items.size
+
+  @since_previous.add(start, end)
+  @items[start..end]
+}
+
+// Makes a draft ready to be published.
+pub fn Frame.finish(edit self) { @since_base.add_all(@since_previous) }
+
+// Returns what has changed between one of the other two copies and this finished frame.
+pub fn Frame.changes_since(self, version: Int) -> read RangeSet {
+  require version == @version - 1 or version == @base_version
+
+  if version == @version - 1 { @since_previous } else { @since_base }
+}
+
+// Turns a recycled copy into a draft of the version after `newest`. `ranges` is scratch space.
+pub fn Frame.catch_up(edit self, newest: Frame<T>, edit ranges: List<Range>) {
+  newest.changes_since(@version).list_into(edit ranges)
+  patch(edit @items, newest.items, ranges)
+  @start_draft_after(newest)
+}
+
+fn Frame.start_draft_after(edit self, newest: Frame<T>) {
+  // The new base is the third copy, which is neither this one nor `newest`.
+  previous_version = newest.version - 1
+  base_version = if @version == previous_version { newest.base_version } else { previous_version }
+  if @base_version == base_version {
+    // The reader is stalled. Adding just one version's ranges keeps the cost from growing
+    // meanwhile.
+    @since_base.add_all(newest.since_previous)
+  } else {
+    @since_base.clear()
+    @since_base.add_all(newest.changes_since(base_version))
+  }
+
+  @since_previous.clear()
+  @base_version = base_version
+  @version = newest.version + 1
+}
+
+fn patch<T: Plain>(edit stale: [T], newest: [T], ranges: [Range]) {
+  require stale.size == newest.size
+
+  for range in ranges {
+    stale[range.start..range.end].copy_from(newest[range.start..range.end])
+  }
+}

@@ -1,0 +1,45 @@
+const size = 20
+
+fn positions(set: RangeSet) -> List<Int> {
+  var ranges = List<Range>(), found = List<Int>()
+  set.list_into(edit ranges)
+  for range in ranges {
+    for position in range.start..range.end { found.push(position) }
+  }
+
+  found
+}
+
+// Version n writes n at position n, so the changes since version v are exactly v + 1 to n.
+test "every pattern of skipped versions leaves each copy with exactly what it missed" {
+  zeros = List.filled(size, 0)
+  for pattern in 0..1 << 8 {
+    var draft = Frame.first_draft(zeros, 0), spare = Frame.new(zeros, 0), held = Frame.new(zeros, 0)
+    var scratch = List<Range>()
+    for version in 1..=8 {
+      draft.range_to_edit(version, version + 1)[0] = version
+      draft.finish()
+      for other in [spare.version, held.version] {
+        missed = List.filled_by(version - other, n => other + 1 + n)
+        expect positions(draft.changes_since(other)) == missed
+      }
+
+      swap(edit draft, edit spare)
+      draft.catch_up(spare, edit scratch)
+      expect draft.items == List.filled_by(size, n => if n <= version { n } else { 0 })
+      expect draft.version == version + 1
+
+      reader_looks = ((pattern >> (version - 1)) & 1) == 1
+      if reader_looks { swap(edit held, edit spare) }
+    }
+  }
+}
+
+test "catching up leaves alone what the copy didn't miss" {
+  var newest = Frame.first_draft([1, 1, 1, 1], 0), stale = Frame.new([7, 7, 7, 7], 0)
+  var scratch = List<Range>()
+  newest.range_to_edit(1, 3).fill(2)
+  newest.finish()
+  stale.catch_up(newest, edit scratch)
+  expect stale.items == [7, 2, 2, 7]
+}
