@@ -9,7 +9,7 @@
 //
 //     var writer = Writer.open(World)       var reader = Reader.open(World)
 //     writer.set(at, 7)                     reader.refresh(World)
-//     writer.publish(World)                 show(reader.items())
+//     writer.publish(World)                 for range in reader.changes() { … }
 //
 // The writer has one copy of the state, the reader has one, and the third is spare. Each side takes
 // the lock only to swap its copy for the spare one. All copying happens outside the lock.
@@ -145,7 +145,12 @@ pub fn Writer.publish(edit self, buffer: port TripleBuffer<T>) {
 }
 
 // The side that looks at the state. What it shows stays the same until the next `refresh`.
-pub unique type Reader<T: Plain> { buffer_id: Int, frame: Frozen<Frame<T>> }
+pub unique type Reader<T: Plain> {
+  buffer_id: Int,
+  frame: Frozen<Frame<T>>,
+  has_looked: Bool = false,
+  changed: List<Range> = [],
+}
 
 pub fn Reader.open(buffer: port TripleBuffer<T>) -> Reader<T> fails AlreadyOpen {
   buffer.take_reader() else fail AlreadyOpen.reader
@@ -153,10 +158,24 @@ pub fn Reader.open(buffer: port TripleBuffer<T>) -> Reader<T> fails AlreadyOpen 
 
 // Moves on to the newest published version. It doesn't wait for one.
 pub fn Reader.refresh(edit self, buffer: port TripleBuffer<T>) {
+  seen_version = @frame.version
   if not buffer.swap_if_newer(@buffer_id, edit @frame) {
     panic("the reader belongs to another triple buffer")
   }
+
+  @changed.clear()
+  if not @has_looked {
+    @has_looked = true
+    if not @frame.items.is_empty() { @changed.push(Range { start: 0, end: @frame.items.size }) }
+  } else if @frame.version > seen_version {
+    @frame.changes_since(seen_version).list_into(edit @changed)
+  }
 }
+
+// Returns ranges that cover everything written between the last two calls of `refresh`, in skipped
+// versions too. They're in order, and don't touch. After the first call, they cover the whole
+// state.
+pub fn Reader.changes(self) -> [Range] { @changed }
 
 pub fn Reader.items(self) -> [T] { @frame.items }
 

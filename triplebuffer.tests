@@ -69,3 +69,66 @@ test "using another buffer's port panics, and leaves that buffer as it was" {
     expect other_reader.items() == [9]
   }
 }
+
+fn Reader.pairs(self) -> List<(Int, Int)> {
+  @changes().map(range => (Int(range.start), Int(range.end)))
+}
+
+test "the first look reports everything, and a look with nothing new reports nothing" {
+  with World = zeros(8) {
+    var writer = Writer.open(World), reader = Reader.open(World)
+    for _ in 0..each(0, 1, 2) {
+      writer.set(3, 1)
+      writer.publish(World)
+    }
+
+    reader.refresh(World)
+    expect reader.pairs() == [(0, 8)]
+    reader.refresh(World)
+    expect reader.changes().is_empty()
+  }
+}
+
+test "a reader that stalls for thousands of versions is told of just what they changed" {
+  with World = zeros(10_000) {
+    var writer = Writer.open(World), reader = Reader.open(World)
+    writer.set(0, 1)
+    writer.publish(World)
+    reader.refresh(World)
+    for at in 2000..7000 {
+      writer.set(at, 1)
+      writer.publish(World)
+    }
+
+    reader.refresh(World)
+    expect reader.pairs() == [(2000, 7000)] and reader.items() == writer.items()
+  }
+}
+
+test "an empty state has versions, and no ranges" {
+  with World = zeros(0) {
+    var writer = Writer.open(World), reader = Reader.open(World)
+    for version in 1..=3 {
+      writer.write(0, [])
+      writer.publish(World)
+      reader.refresh(World)
+      expect reader.version() == version and reader.changes().is_empty()
+    }
+  }
+}
+
+data Particle { x: F32, y: F32, z: F32 }
+locked port Particles = TripleBuffer<Particle>
+
+test "a block is by default the largest power of two of items that fits in a cache line" {
+  (item_bytes, block) = each((1, (64, 128)), (12, (68, 72)), (64, (70, 71)), (500, (70, 71)))
+  still = Particle { x: 0.0, y: 0.0, z: 0.0 }
+  with Particles = TripleBuffer.new(List.filled(200, still), item_bytes) {
+    var writer = Writer.open(Particles), reader = Reader.open(Particles)
+    reader.refresh(Particles)
+    writer.range_to_edit(70, 71)[0].y = 1.5
+    writer.publish(Particles)
+    reader.refresh(Particles)
+    expect reader.pairs() == [block] and reader.items()[70].y == 1.5
+  }
+}

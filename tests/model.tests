@@ -1,0 +1,120 @@
+// Compares the package with a plain version, which keeps a whole copy of every published version.
+import random
+import triplebuffer { BlockSize, Reader, TripleBuffer, Writer }
+
+locked port World = TripleBuffer<u8>
+
+type Step = write(u16, u8, u8) | set(u16, u8) | publish | refresh
+
+type Version { items: List<u8>, is_written: List<Bool> }
+
+type Model { draft: Version, published: List<Version>, seen: Int? = none }
+
+fn Model.new(items: [u8]) -> Model {
+  first = Version { items, is_written: List.filled(items.size, false) }
+  Model { draft: first, published: [first] }
+}
+
+fn Model.write(edit self, start: Int, end: Int, value: u8) {
+  @draft.items[start..end].fill(value)
+  @draft.is_written[start..end].fill(true)
+}
+
+fn Model.publish(edit self) {
+  @published.push(@draft)
+  @draft.is_written.fill(false)
+}
+
+// Moves the reader to the newest version, and returns which blocks it has to be told about.
+fn Model.refresh(edit self, block_size: Size) -> List<Bool> {
+  var is_due = List.filled(@draft.items.size.ceil_div(block_size), @seen is none)
+  if @seen is some(seen) {
+    for version in @published[seen + 1..] {
+      for at, is_written in version.is_written {
+        if is_written { is_due[at / block_size] = true }
+      }
+    }
+  }
+
+  @seen = @published.size - 1
+  is_due
+}
+
+// Which positions the reader's ranges cover. It also checks that they're in order and don't touch.
+fn covered(reader: Reader<u8>) -> List<Bool> {
+  var is_covered = List.filled(reader.items().size, false), previous_end = -1
+  for range in reader.changes() {
+    expect previous_end < range.start < range.end
+    is_covered[range.start..range.end].fill(true)
+    previous_end = range.end
+  }
+
+  is_covered
+}
+
+fn compare(size: Size, block_size: BlockSize, steps: [Step]) {
+  initial = List.filled_by(size, at => u8(at % 251))
+  with World = TripleBuffer.new(initial, item_bytes: 1, block_size: block_size) {
+    var writer = Writer.open(World), reader = Reader.open(World), model = Model.new(initial)
+
+    // A display that starts blank, and only ever redraws the ranges that it's given.
+    var screen = List.filled(size, u8(255))
+    for step in steps {
+      match step {
+        :write(position, length, value) => {
+          start = Int(position) % size
+          end = min(start + Int(length), size)
+          writer.write(start, List.filled(end - start, value))
+          model.write(start, end, value)
+        }
+        :set(position, value) => {
+          at = Int(position) % size
+          writer.set(at, value)
+          model.write(at, at + 1, value)
+        }
+        :publish => {
+          writer.publish(World)
+          model.publish()
+        }
+        :refresh => {
+          reader.refresh(World)
+          is_due = model.refresh(block_size)
+          expect covered(reader) == List.filled_by(size, at => is_due[at / block_size])
+          for range in reader.changes() {
+            screen[range.start..range.end].copy_from(reader.items()[range.start..range.end])
+          }
+
+          expect screen == reader.items()
+        }
+      }
+
+      seen = model.seen else 0
+      expect writer.items() == model.draft.items
+      expect reader.version() == seen and reader.items() == model.published[seen].items
+    }
+  }
+}
+
+type SmallSize = Int where 1 <= it <= 700
+type Shift = Int where 0 <= it <= 7
+
+test "it agrees with a list of every version" (size: SmallSize, shift: Shift, steps: List<Step>) {
+  compare(size, 1 << shift, steps)
+}
+
+test "it agrees over long runs, with a reader that's eager, slow or nearly stalled" {
+  refresh_one_in = each(2, 8, 60)
+  var rng = random.new(u64(refresh_one_in))
+  steps = List.filled_by(400, _ => {
+    if rng.below(refresh_one_in) == 0 { return Step.refresh }
+    position = u16(rng.below(1 << 16))
+    value = u8(rng.below(256))
+    match rng.below(3) {
+      0 => Step.publish
+      1 => Step.set(position, value)
+      else => Step.write(position, u8(rng.below(256)), value)
+    }
+  })
+
+  compare(4500, each(1, 16), steps)
+}
