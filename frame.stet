@@ -5,7 +5,8 @@
 // are the only two versions that anyone can ask for the changes since. So two sets of ranges are
 // all the history that's needed, however far behind the reader falls.
 
-import ./range_set { BlockShift, Range, RangeSet }
+import ./copier { Copier, Transfer }
+import ./range_set { BlockShift, RangeSet }
 
 pub type Frame<T: Plain> {
   pub readonly items: List<T>,
@@ -48,11 +49,11 @@ pub fn Frame.changes_since(self, version: Int) -> read RangeSet {
   if version == @version - 1 { @since_previous } else { @since_base }
 }
 
-// Turns a recycled copy into a draft of the version after `newest`. `ranges` is scratch space.
-pub fn Frame.catch_up(edit self, newest: Frame<T>, edit ranges: List<Range>) {
-  newest.changes_since(@version).list_into(edit ranges)
-  patch(edit @items, newest.items, ranges)
+// Turns a recycled copy into a draft of the version after `newest`.
+pub fn Frame.catch_up(edit self, newest: Frame<T>, edit copier: Copier) -> Transfer {
+  transfer = copier.transfer(edit @items, newest.items, newest.changes_since(@version))
   @start_draft_after(newest)
+  transfer
 }
 
 fn Frame.start_draft_after(edit self, newest: Frame<T>) {
@@ -71,12 +72,4 @@ fn Frame.start_draft_after(edit self, newest: Frame<T>) {
   @since_previous.clear()
   @base_version = base_version
   @version = newest.version + 1
-}
-
-fn patch<T: Plain>(edit stale: [T], newest: [T], ranges: [Range]) {
-  require stale.size == newest.size
-
-  for range in ranges {
-    stale[range.start..range.end].copy_from(newest[range.start..range.end])
-  }
 }

@@ -1,4 +1,9 @@
+import ./range_set { Range }
+
 const size = 20
+
+// With items this large, patching is always cheaper than a full copy.
+const item_bytes = 4096
 
 fn positions(set: RangeSet) -> List<Int> {
   var ranges = List<Range>(), found = List<Int>()
@@ -15,7 +20,7 @@ test "every pattern of skipped versions leaves each copy with exactly what it mi
   zeros = List.filled(size, 0)
   for pattern in 0..1 << 8 {
     var draft = Frame.first_draft(zeros, 0), spare = Frame.new(zeros, 0), held = Frame.new(zeros, 0)
-    var scratch = List<Range>()
+    var copier = Copier.new(item_bytes)
     for version in 1..=8 {
       draft.range_to_edit(version, version + 1)[0] = version
       draft.finish()
@@ -25,7 +30,8 @@ test "every pattern of skipped versions leaves each copy with exactly what it mi
       }
 
       swap(edit draft, edit spare)
-      draft.catch_up(spare, edit scratch)
+      missed_count = version - draft.version
+      expect draft.catch_up(spare, edit copier) == :patched(missed_count)
       expect draft.items == List.filled_by(size, n => if n <= version { n } else { 0 })
       expect draft.version == version + 1
 
@@ -37,9 +43,9 @@ test "every pattern of skipped versions leaves each copy with exactly what it mi
 
 test "catching up leaves alone what the copy didn't miss" {
   var newest = Frame.first_draft([1, 1, 1, 1], 0), stale = Frame.new([7, 7, 7, 7], 0)
-  var scratch = List<Range>()
+  var copier = Copier.new(item_bytes)
   newest.range_to_edit(1, 3).fill(2)
   newest.finish()
-  stale.catch_up(newest, edit scratch)
+  expect stale.catch_up(newest, edit copier) == :patched(2)
   expect stale.items == [7, 2, 2, 7]
 }

@@ -6,6 +6,8 @@
 // The positions from `start` up to, but not including, `end`.
 pub data Range { start: Size, end: Size }
 
+pub data Extent { ranges: Size, positions: Size }
+
 // A block has `1 << shift` items.
 pub type BlockShift = Int where 0 <= it <= 56
 
@@ -47,6 +49,24 @@ pub fn RangeSet.add_all(edit self, other: RangeSet) {
 pub fn RangeSet.clear(edit self) {
   each_set_bit(@summary, at => { @words[at] = 0 })
   @summary.fill(0)
+}
+
+// Returns how many ranges the set has and how many positions they hold, without listing them.
+pub simd fn RangeSet.extent(self) -> Extent {
+  var ranges = 0, blocks = 0
+  each_set_bit(@summary, at => {
+    ranges += @run_starts(at).count_ones()
+    blocks += @words[at].count_ones()
+  })
+
+  // If the last block is short and is in the set, it has been counted as a whole one.
+  var positions = blocks << @shift
+  last_block = @limit >> @shift
+  if @words.get(last_block >> 6) is some(word) and ((word >> (last_block & 63)) & 1) == 1 {
+    positions -= ((last_block + 1) << @shift) - @limit
+  }
+
+  Extent { ranges, positions }
 }
 
 // Replaces the contents of `ranges` with the set's ranges, in order. No two of them touch.

@@ -1,6 +1,9 @@
+// Lists the ranges, and checks that `extent` agrees with them.
 fn RangeSet.pairs(self) -> List<(Int, Int)> {
   var ranges: List<Range> = [Range { start: 7, end: 7 }]  // This has to be replaced.
   @list_into(edit ranges)
+  positions = ranges.sum(range => range.end - range.start)
+  expect @extent() == Extent { ranges: ranges.size, positions }
   ranges.map(range => (Int(range.start), Int(range.end)))
 }
 

@@ -16,6 +16,7 @@
 
 pub module
 
+import ./copier { Copier }
 import ./frame { Frame }
 import ./range_set
 
@@ -26,7 +27,10 @@ pub type Range = range_set.Range
 pub type BlockSize = Size where it.is_power_of_two()
 
 // The size of one item in memory, such as 1 for a u8 or 4 for an F32.
-pub type ItemBytes = Size where it >= 1
+pub type ItemBytes = copier.ItemBytes
+
+// How a recycled copy was brought up to date: `:patched(item_count)` or `:copied_whole`.
+pub type Transfer = copier.Transfer
 
 // A buffer has only one writer and one reader.
 pub type AlreadyOpen = writer | reader
@@ -58,7 +62,8 @@ pub fn TripleBuffer.new(
   id = Random.below(Int.max_value())
   spare = Frozen.of(Frame.new(initial, shift))
   reader = Reader { buffer_id: id, frame: Frozen.of(Frame.new(initial, shift)) }
-  writer = Writer { buffer_id: id, draft: Frame.first_draft(initial, shift), missed: [] }
+  draft = Frame.first_draft(initial, shift)
+  writer = Writer { buffer_id: id, draft, copier: Copier.new(item_bytes) }
   TripleBuffer { id, spare, unopened_writer: writer, unopened_reader: reader }
 }
 
@@ -99,7 +104,7 @@ internal fn TripleBuffer.swap_if_newer(edit self, id: Int, edit frame: Frozen<Fr
 }
 
 // The side that changes the state. The reader sees nothing of a change until it's published.
-pub unique type Writer<T: Plain> { buffer_id: Int, draft: Frame<T>, missed: List<Range> }
+pub unique type Writer<T: Plain> { buffer_id: Int, draft: Frame<T>, copier: Copier }
 
 pub fn Writer.open(buffer: port TripleBuffer<T>) -> Writer<T> fails AlreadyOpen {
   buffer.take_writer() else fail AlreadyOpen.writer
@@ -129,7 +134,7 @@ pub inline fn Writer.write(edit self, start: Size, items: [T]) {
 }
 
 // Makes the state so far the newest version, and brings a recycled copy up to date to carry on in.
-pub fn Writer.publish(edit self, buffer: port TripleBuffer<T>) {
+pub fn Writer.publish(edit self, buffer: port TripleBuffer<T>) -> ignorable Transfer {
   @draft.finish()
 
   // Freezing moves the draft, and lets both sides read it at once. This side's reference is gone
@@ -141,7 +146,7 @@ pub fn Writer.publish(edit self, buffer: port TripleBuffer<T>) {
   }
 
   @draft = recycled.into_owned()
-  @draft.catch_up(newest, edit @missed)
+  @draft.catch_up(newest, edit @copier)
 }
 
 // The side that looks at the state. What it shows stays the same until the next `refresh`.

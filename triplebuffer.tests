@@ -132,3 +132,25 @@ test "a block is by default the largest power of two of items that fits in a cac
     expect reader.pairs() == [block] and reader.items()[70].y == 1.5
   }
 }
+
+test "a recycled copy is sent what it missed, until a full copy is cheaper" {
+  with World = zeros(10_000) {
+    var writer = Writer.open(World), reader = Reader.open(World)
+    writer.set(0, 1)
+    expect writer.publish(World) == :patched(1)
+    writer.range_to_edit(100, 110).fill(2)
+    expect writer.publish(World) == :patched(10)
+
+    // The reader hands back version 0, which has missed all three.
+    reader.refresh(World)
+    writer.range_to_edit(200, 300).fill(3)
+    expect writer.publish(World) == :patched(111)
+
+    // Half of the state is untouched, and a full copy doesn't make the reader redraw it.
+    reader.refresh(World)
+    for at in 0..10_000 by 2 { writer.set(at, 4) }
+    expect writer.publish(World) == :copied_whole
+    reader.refresh(World)
+    expect reader.changes().size == 5000 and reader.items() == writer.items()
+  }
+}

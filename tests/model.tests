@@ -54,7 +54,11 @@ fn covered(reader: Reader<u8>) -> List<Bool> {
 
 fn compare(size: Size, block_size: BlockSize, steps: [Step]) {
   initial = List.filled_by(size, at => u8(at % 251))
-  with World = TripleBuffer.new(initial, item_bytes: 1, block_size: block_size) {
+
+  // On a small state, the true item size mostly leads to full copies, which would hide a bad patch.
+  // The false one leads to patches.
+  item_bytes = each(1, 1 << 20)
+  with World = TripleBuffer.new(initial, item_bytes, block_size) {
     var writer = Writer.open(World), reader = Reader.open(World), model = Model.new(initial)
 
     // A display that starts blank, and only ever redraws the ranges that it's given.
