@@ -1,0 +1,72 @@
+// Runs the writer and the reader on two cores, in many orders.
+import cores
+import triplebuffer { Reader, TripleBuffer, Writer }
+
+locked port World = TripleBuffer<Int>
+
+const size = 12
+const last_version = 6
+
+// Version n writes n in two places, so a mix of two versions isn't any version.
+fn state_at(version: Int) -> List<Int> {
+  var items = List.filled(size, 0)
+  for earlier in 1..=version {
+    items[earlier] = earlier
+    items[size - 1 - earlier % 2] = earlier
+  }
+
+  items
+}
+
+fn write_versions() {
+  var writer = Writer.open(World)
+  for version in 1..=last_version {
+    writer.set(version, version)
+    writer.set(size - 1 - version % 2, version)
+    writer.publish(World)
+    expect writer.items() == state_at(version)
+  }
+}
+
+fn look(edit reader: Reader<Int>, edit screen: [Int]) {
+  seen_version = reader.version()
+  reader.refresh(World)
+  expect reader.version() >= seen_version
+  expect reader.items() == state_at(reader.version())
+  for range in reader.changes() {
+    screen[range.start..range.end].copy_from(reader.items()[range.start..range.end])
+  }
+
+  expect screen == reader.items()
+}
+
+fn read_versions() {
+  var reader = Reader.open(World), screen = List.filled(size, -1)
+  for _ in 0..last_version { look(edit reader, edit screen) }
+}
+
+test "the reader sees whole versions in order, however the two sides interleave" {
+  item_bytes = each(8, 1 << 20)  // One leads to full copies, and the other to patches.
+  with World = TripleBuffer.new(state_at(0), item_bytes, block_size: 1) {
+    simulate(only: [], () => {
+      _ = cores.map([true, false], is_writer => if is_writer {
+        write_versions()
+      } else {
+        read_versions()
+      })
+    })
+  }
+}
+
+test "when several cores try to open the writer, just one gets it" {
+  with World = TripleBuffer.new(state_at(0), item_bytes: 8) {
+    simulate(only: [], () => {
+      opened = cores.map([0, 1, 2], _ => {
+        _ = Writer.open(World) catch :writer { return false }
+        true
+      })
+
+      expect opened.count(has_writer => has_writer) == 1
+    })
+  }
+}
