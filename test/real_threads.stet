@@ -1,0 +1,103 @@
+// Runs the writer and the reader flat out on real threads: from a small state, where they contend
+// for the lock, to a large one, where the reader skips hundreds of versions at a time.
+import cores
+import random
+import triplebuffer { Reader, TripleBuffer, Writer }
+
+locked port World = TripleBuffer<u8>
+
+data Run { size: Size, last_version: Int }
+data Broken { rule: Text }
+
+// The writes of each version follow from its number, so the reader can work them out for itself.
+// Every 500th version overwrites the whole state.
+fn each_write(version: Int, size: Size, write: fn(Size, Size, u8)) {
+  var rng = random.new(u64(version))
+  if version % 500 == 0 { write(0, size, u8(rng.below(256))) }
+  for _ in 0..rng.below(20) {
+    start = rng.below(size)
+    write(start, min(start + rng.below(200), size), u8(rng.below(256)))
+  }
+}
+
+fn write_versions(run: Run) {
+  var writer = Writer.open(World)
+  for version in 1..=run.last_version {
+    each_write(
+      version,
+      run.size,
+      (start, end, value) => writer.range_to_edit(start, end).fill(value),
+    )
+    writer.publish(World)
+  }
+}
+
+fn read_versions(run: Run) {
+  var reader = Reader.open(World), looks = 0
+  var expected = List.filled(run.size, u8(0)), screen = List.filled(run.size, u8(255))
+  while reader.version() < run.last_version {
+    seen_version = reader.version()
+    reader.refresh(World)
+    if reader.version() < seen_version { fail Broken { rule: "the version went back" } }
+    if reader.changes().is_empty() and reader.version() == seen_version { continue }
+
+    for version in seen_version + 1..=reader.version() {
+      each_write(version, run.size, (start, end, value) => expected[start..end].fill(value))
+    }
+
+    for range in reader.changes() {
+      screen[range.start..range.end].copy_from(reader.items()[range.start..range.end])
+    }
+
+    if reader.items() != expected { fail Broken { rule: "the state isn't the published one" } }
+    if screen != expected { fail Broken { rule: "a change wasn't reported" } }
+    looks += 1
+  }
+
+  Console.print("{run.size} bytes: checked {looks} of {run.last_version} versions")
+}
+
+fn time(work: fn()) -> Duration {
+  start = Clock.monotonic()
+  work()
+  Clock.monotonic() - start
+}
+
+// If freezing, swapping or thawing ever copied the state, every answer would still be right. Only
+// the time would show it. A small publish normally takes under a thousandth of a full copy's.
+fn check_that_small_publishes_are_quick() {
+  var writer = Writer.open(World), reader = Reader.open(World)
+  writer.range_to_edit(0, writer.items().size).fill(1)
+  full_copy = time(() => writer.publish(World))
+
+  var times = List<Duration>()
+  for at in 0..21 {
+    writer.set(at, 2)
+    times.push(time(() => {
+      writer.publish(World)
+      reader.refresh(World)
+    }))
+  }
+
+  if times.sorted()[10] * 20 > full_copy { fail Broken { rule: "a small publish was slow" } }
+}
+
+fn zeros(size: Size) -> TripleBuffer<u8> {
+  TripleBuffer.new(List.filled(size, u8(0)), item_bytes: 1)
+}
+
+fn main() {
+  for run in [
+    Run { size: 20_001, last_version: 200_000 },
+    Run { size: 4 << 20, last_version: 50_000 },
+    Run { size: 256 << 20, last_version: 3000 },
+  ] {
+    with World = zeros(run.size) {
+      cores.each(2, core => if core == 0 { write_versions(run) } else { read_versions(run) })
+    }
+  }
+
+  with World = zeros(256 << 20) {
+    cores.each(2, core => if core == 1 { check_that_small_publishes_are_quick() })
+  }
+}
