@@ -52,6 +52,14 @@ fn is_full_copy_cheaper(missed: Extent, size: Size, item_bytes: ItemBytes) -> Bo
 fn patch<T: Plain>(edit stale: [T], newest: [T], ranges: [Range]) {
   require stale.size == newest.size
 
+  claim every range in ranges {
+    every at in range.start..range.end { identical(stale[at], newest[at]) }
+  }
+
+  claim every at in 0..stale.size {
+    identical(stale[at], (old stale)[at]) or any range in ranges { range.start <= at < range.end }
+  }
+
   for index, range in ranges {
     if ranges.get(index + prefetch_distance) is some(ahead) {
       stale.prefetch(ahead.start)
