@@ -52,7 +52,7 @@ pub fn RangeSet.clear(edit self) {
 }
 
 // Returns how many ranges the set has and how many positions they hold, without listing them.
-pub simd fn RangeSet.extent(self) -> Extent {
+pub fn RangeSet.extent(self) -> Extent {
   var ranges = 0, blocks = 0
   each_set_bit(@summary, at => {
     ranges += @run_starts(at).count_ones()
