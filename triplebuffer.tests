@@ -154,3 +154,18 @@ test "a recycled copy is sent what it missed, until a full copy is cheaper" {
     expect reader.changes().size == 5000 and reader.items() == writer.items()
   }
 }
+
+test "a write past the end panics, even within the last block" {
+  sim.allow_panics(1)
+  call = each(0, 1, 2)
+  with World = zeros(10, block_size: 64) {
+    expect tasks.isolated(() => {
+      var writer = Writer.open(World)
+      match call {
+        0 => writer.set(10, 1)
+        1 => writer.write(9, [1, 2])
+        else => writer.range_to_edit(5, 11).fill(1)
+      }
+    }) fails tasks.StopReport(_)
+  }
+}
