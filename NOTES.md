@@ -16,3 +16,12 @@
 4. The writer never loses a write: after it publishes, it carries on from exactly what it published.
 5. A recycled copy is sent only the ranges that it missed, unless a full copy is cheaper.
 6. Neither side holds the other up: the lock is held only to swap two pointers.
+
+## Other rules
+- An item counts as changed once it's written or passed to `range_to_edit`, even if its value stays
+  the same.
+- Publishing with no writes still makes a new version, which has no changed ranges.
+- A full copy doesn't widen the ranges that the reader is given.
+- Before its first `refresh`, the reader shows version 0 and no ranges.
+- A side that's dropped can't be opened again. A dropped writer's unpublished writes are lost, and
+  the other side carries on either way.

@@ -1,3 +1,100 @@
 # triplebuffer
-A triple buffer for large shared state, which refreshes each recycled copy by transferring only the
-ranges that it has missed.
+A triple buffer for large shared state. One thread updates the state and publishes versions, while
+another reads the newest version at its own pace. They rotate three copies, and each holds the lock
+only to swap two pointers. A recycled copy is patched with just the ranges that it missed, or copied
+whole if that's cheaper. The reader is told which ranges changed since its last look.
+
+## Using it
+Add it with `stet add PATH/TO/triplebuffer local/triplebuffer`, and put `may use Random` below its
+entry in package.stet. It draws one number for each buffer, to notice a mix-up between two of them.
+
+```stet
+import cores
+import tasks
+import local/triplebuffer { Reader, TripleBuffer, Writer }
+
+locked port World = TripleBuffer<F32>
+
+fn simulate_world() {
+  var writer = Writer.open(World)
+  for step in 0..100 {
+    writer.set(step * 1000, F32(step))
+    writer.publish(World)
+    if tasks.sleep(1ms) is not :woke { return }
+  }
+}
+
+fn display() {
+  var reader = Reader.open(World), screen = List.filled(1_000_000, F32(0))
+  while reader.version() < 100 and tasks.sleep(16ms) is :woke {
+    reader.refresh(World)
+    for range in reader.changes() {
+      screen[range.start..range.end].copy_from(reader.items()[range.start..range.end])
+    }
+  }
+
+  Console.print("{screen[99_000]}")  // 99
+}
+
+fn main() {
+  with World = TripleBuffer.new(List.filled(1_000_000, F32(0)), item_bytes: 4) {
+    cores.each(2, core => if core == 0 { simulate_world() } else { display() })
+  }
+}
+```
+
+The state is a fixed-size list of any plain type, such as bytes, floats or records of those.
+Positions count items.
+
+| Call | What it does |
+|-|-|
+| `TripleBuffer.new(initial, item_bytes)` | Makes a buffer whose version 0 is `initial`. `item_bytes` is the size of one item, and affects only speed and the default block size. |
+| `Writer.open(port)`, `Reader.open(port)` | Returns that side. A second call fails with `AlreadyOpen`. |
+| `writer.items()` | The state, with every write so far. |
+| `writer.set(at, item)`, `writer.write(start, items)` | Overwrites items. |
+| `writer.range_to_edit(start, end)` | Returns a slice to change in place, as in `writer.range_to_edit(0, 64).fill(0)`. |
+| `writer.publish(port)` | Makes the next version. Returns `:patched(item_count)` or `:copied_whole`, which you may ignore. |
+| `reader.refresh(port)` | Moves to the newest version, without waiting for one. |
+| `reader.items()`, `reader.version()` | That version, which stays the same until the next `refresh`. |
+| `reader.changes()` | The ranges written between the last two refreshes, in order and merged. After the first refresh, it's the whole state. |
+
+Changes are tracked in blocks, which are a 64-byte cache line by default, so a range may include
+some neighbors of what was written. Pass `block_size: 1` to `new` for exact ranges, or any other
+power of two.
+
+**Publish from `main` or a thread of `cores.each`.** Inside a server's request, a pool's worker or
+`tasks.isolated`, Stet copies a value that's handed to other threads. The results are the same
+there, but every `publish` copies the whole state.
+
+demo/main.stet is a larger example, which walks Langton's ant over 16 million cells. To run it:
+
+    stet build demo/main.stet -o tmp/demo && tmp/demo
+
+## Speed
+These are from bench/main.stet on one Xeon core, with scattered 8-byte writes and a reader that
+looks at every version. A triple buffer without catch-up pays for a full copy on every version.
+
+| State | Full copy | `publish` after 100 writes | after one write per 4 KiB | after one per 128 bytes |
+|-|-|-|-|-|
+| 1 MiB | 50 µs | 3 µs | 7 µs | 63 µs, copied whole |
+| 64 MiB | 8 ms | 14 µs | 0.7 ms | 8.4 ms, copied whole |
+| 1 GiB | 132 ms | 53 µs | 13 ms | 133 ms, copied whole |
+
+It keeps three copies of the state, six bits for each block, and a list of ranges on each side.
+However many versions the reader skips, no history piles up.
+
+## What's proved and what's tested
+Proved, for the item types that this project uses:
+- The writer's swap exchanges its copy with the spare one. The reader's swap does so exactly when
+  the spare one is newer, so it never gives the reader an older version. Neither swap allocates or
+  panics, and neither swaps for a caller with another buffer's id.
+- A patch copies every item in the ranges that it's given, and changes no other.
+- The test for a full copy is true exactly when the whole state is no larger than the missed bytes
+  plus 128 for each range. That figure is an estimate, from measurements.
+
+Only tested: recording and listing the ranges, working out which of them a copy has missed, and so
+the overall promises, that the reader sees one whole version and is told of every change. The tests
+compare the package with a plain model that keeps every version, run the two sides in simulated
+orders, and run them on real threads with up to 256 MiB of state.
+
+Checked at run time: a position outside the state panics, as does passing another buffer's port.
