@@ -84,7 +84,7 @@ It keeps three copies of the state, six bits for each block, and a list of range
 However many versions the reader skips, no history piles up.
 
 ## What's proved and what's tested
-Proved, for the item types that this project uses:
+Proved, with `Int` standing in for the item type:
 - The writer's swap exchanges its copy with the spare one. The reader's swap does so exactly when
   the spare one is newer, so it never gives the reader an older version. Neither swap allocates or
   panics, and neither swaps for a caller with another buffer's id.
