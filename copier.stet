@@ -1,8 +1,7 @@
 // Brings a stale list up to date, by patching the ranges that it missed or by copying all of it.
 
+import ./prefetch { ItemBytes }
 import ./range_set { Extent, Range, RangeSet }
-
-pub type ItemBytes = Size where it >= 1
 
 // `patched` holds the number of items that were copied.
 pub type Transfer = patched(Size) | copied_whole

@@ -5,8 +5,13 @@
 // are the only two versions that anyone can ask for the changes since. So two sets of ranges are
 // all the history that's needed, however far behind the reader falls.
 
+import hint
 import ./copier { Copier, Transfer }
+import ./prefetch { LineItems, prefetch_range }
 import ./range_set { BlockShift, RangeSet }
+
+// When the writer steps through the rows of a grid, this is how many rows ahead are fetched.
+const rows_ahead = 4
 
 pub type Frame<T: Plain> {
   pub readonly items: List<T>,
@@ -16,17 +21,35 @@ pub type Frame<T: Plain> {
   since_previous: RangeSet,
   // In a draft, this only goes up to the previous version. `finish` adds the rest.
   since_base: RangeSet,
+  // The latest writes, each of which began where the one before it ended. They only go into
+  // `since_previous` when the run ends, so a loop over neighbors costs one comparison for each.
+  run_start: Size = 0,
+  run_end: Size = 0,
+  // How far the run's start is from the previous run's.
+  stride: Int = 0,
+  line_items: LineItems,
 }
 
 // Returns version 0.
-pub fn Frame.new(take items: List<T>, shift: BlockShift) -> Frame<T> {
+pub fn Frame.new(take items: List<T>, shift: BlockShift, line_items: LineItems) -> Frame<T> {
   unchanged = RangeSet.new(items.size, shift)
-  Frame { items, version: 0, base_version: 0, since_previous: unchanged, since_base: unchanged }
+  Frame {
+    items,
+    version: 0,
+    base_version: 0,
+    since_previous: unchanged,
+    since_base: unchanged,
+    line_items,
+  }
 }
 
 // Returns a draft of version 1.
-pub fn Frame.first_draft(take items: List<T>, shift: BlockShift) -> Frame<T> {
-  var draft = Frame.new(items, shift)
+pub fn Frame.first_draft(
+  take items: List<T>,
+  shift: BlockShift,
+  line_items: LineItems,
+) -> Frame<T> {
+  var draft = Frame.new(items, shift, line_items)
   draft.version = 1
   draft
 }
@@ -35,12 +58,53 @@ pub fn Frame.first_draft(take items: List<T>, shift: BlockShift) -> Frame<T> {
 pub inline fn Frame.range_to_edit(edit self, start: Size, end: Size) -> edit [T] {
   require start <= end <= @items.size
 
-  @since_previous.add(start, end)
+  if start != @run_end {
+    hint.cold_path()
+    @start_run(start)
+  }
+
+  @run_end = end
   @items[start..end]
 }
 
+// Records the current run, and begins another.
+fn Frame.start_run(edit self, start: Size) {
+  hint.no_inline()
+
+  // The write comes at once, but without this, scattered writes wait for memory one after another,
+  // and take three times as long.
+  @items.prefetch(start)
+
+  // Single items get a short path, so that the processor can overlap more of them.
+  if @run_end - @run_start == 1 {
+    @since_previous.add(@run_start, @run_start + 1)
+  } else {
+    @end_row(start - @run_start)
+  }
+
+  @run_start = start
+}
+
+// Records a run of several items. Runs that are evenly spaced are probably the rows of a grid, and
+// are too far apart for the processor to see that itself.
+fn Frame.end_row(edit self, stride: Int) {
+  hint.no_inline()
+  if stride == @stride {
+    ahead = (1 + rows_ahead) * stride
+    prefetch_range(@items, @run_start + ahead, @run_end + ahead, @line_items)
+    @items.prefetch(@run_end - 1 + ahead)
+  }
+
+  @stride = stride
+  @since_previous.add(@run_start, @run_end)
+}
+
 // Makes a draft ready to be published.
-pub fn Frame.finish(edit self) { @since_base.add_all(@since_previous) }
+pub fn Frame.finish(edit self) {
+  @since_previous.add(@run_start, @run_end)
+  (@run_start, @run_end) = (0, 0)
+  @since_base.add_all(@since_previous)
+}
 
 // Returns what has changed between one of the other two copies and this finished frame.
 pub fn Frame.changes_since(self, version: Int) -> read RangeSet {

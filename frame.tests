@@ -19,7 +19,9 @@ fn positions(set: RangeSet) -> List<Int> {
 test "every pattern of skipped versions leaves each copy with exactly what it missed" {
   zeros = List.filled(size, 0)
   for pattern in 0..1 << 8 {
-    var draft = Frame.first_draft(zeros, 0), spare = Frame.new(zeros, 0), held = Frame.new(zeros, 0)
+    var draft = Frame.first_draft(zeros, 0, 1)
+    var spare = Frame.new(zeros, 0, 1)
+    var held = Frame.new(zeros, 0, 1)
     var copier = Copier.new(item_bytes)
     for version in 1..=8 {
       draft.range_to_edit(version, version + 1)[0] = version
@@ -42,7 +44,7 @@ test "every pattern of skipped versions leaves each copy with exactly what it mi
 }
 
 test "catching up leaves alone what the copy didn't miss" {
-  var newest = Frame.first_draft([1, 1, 1, 1], 0), stale = Frame.new([7, 7, 7, 7], 0)
+  var newest = Frame.first_draft([1, 1, 1, 1], 0, 1), stale = Frame.new([7, 7, 7, 7], 0, 1)
   var copier = Copier.new(item_bytes)
   newest.range_to_edit(1, 3).fill(2)
   newest.finish()

@@ -18,6 +18,7 @@ pub module
 
 import ./copier { Copier }
 import ./frame { Frame }
+import ./prefetch { items_per_line }
 import ./range_set
 
 // The positions from `start` up to, but not including, `end`.
@@ -27,7 +28,7 @@ pub type Range = range_set.Range
 pub type BlockSize = Size where it.is_power_of_two()
 
 // The size of one item in memory, such as 1 for a u8 or 4 for an F32.
-pub type ItemBytes = copier.ItemBytes
+pub type ItemBytes = prefetch.ItemBytes
 
 // How a recycled copy was brought up to date: `:patched(item_count)` or `:copied_whole`.
 pub type Transfer = copier.Transfer
@@ -38,8 +39,6 @@ pub type AlreadyOpen = writer | reader
 AlreadyOpen is Shown {
   fn text(self) -> Text { "the triple buffer's {@name} has already been opened" }
 }
-
-const cache_line_bytes = 64
 
 // What the two sides share. Make a `locked port` from it.
 pub port type TripleBuffer<T: Plain> {
@@ -57,12 +56,14 @@ pub fn TripleBuffer.new(
   item_bytes: ItemBytes,
   block_size: BlockSize? = none,
 ) -> TripleBuffer<T> uses Random {
+  line_items = items_per_line(item_bytes)
+
   // A default that isn't a power of two is rounded down to one.
-  shift = (block_size else max(cache_line_bytes / item_bytes, 1)).bit_width() - 1
+  shift = (block_size else line_items).bit_width() - 1
   id = Random.below(Int.max_value())
-  spare = Frozen.of(Frame.new(initial, shift))
-  reader = Reader { buffer_id: id, frame: Frozen.of(Frame.new(initial, shift)) }
-  draft = Frame.first_draft(initial, shift)
+  spare = Frozen.of(Frame.new(initial, shift, line_items))
+  reader = Reader { buffer_id: id, frame: Frozen.of(Frame.new(initial, shift, line_items)) }
+  draft = Frame.first_draft(initial, shift, line_items)
   writer = Writer { buffer_id: id, draft, copier: Copier.new(item_bytes) }
   TripleBuffer { id, spare, unopened_writer: writer, unopened_reader: reader }
 }
@@ -120,8 +121,9 @@ pub inline fn Writer.range_to_edit(edit self, start: Size, end: Size) -> edit [T
   @draft.range_to_edit(start, end)
 }
 
-pub inline fn Writer.set(edit self, at: Size, item: T) {
-  require at < @items().size
+// `at` is an Int, since checking that it's a Size would add two tests to the caller's inner loop.
+pub inline fn Writer.set(edit self, at: Int, item: T) {
+  require 0 <= at < @items().size
 
   @range_to_edit(at, at + 1)[0] = item
 }
@@ -139,7 +141,7 @@ pub fn Writer.publish(edit self, buffer: port TripleBuffer<T>) -> ignorable Tran
 
   // Freezing moves the draft, and lets both sides read it at once. This side's reference is gone
   // before the frame can come back to be recycled, so thawing is a move too.
-  newest = Frozen.of(replace(edit @draft, Frame.new([], 0)))
+  newest = Frozen.of(replace(edit @draft, Frame.new([], 0, 1)))
   var recycled = copy newest
   if not buffer.swap_for_spare(@buffer_id, edit recycled) {
     panic("the writer belongs to another triple buffer")

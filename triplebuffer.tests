@@ -105,6 +105,20 @@ test "a reader that stalls for thousands of versions is told of just what they c
   }
 }
 
+test "a run of writes that goes on after a publish is split between the two versions" {
+  with World = zeros(9) {
+    var writer = Writer.open(World), reader = Reader.open(World)
+    reader.refresh(World)
+    for start in [0, 3, 6, 0] {
+      for at in start..start + 3 { writer.set(at, 1) }
+      expect writer.range_to_edit(start + 3, start + 3).is_empty()
+      writer.publish(World)
+      reader.refresh(World)
+      expect reader.pairs() == [(start, start + 3)]
+    }
+  }
+}
+
 test "an empty state has versions, and no ranges" {
   with World = zeros(0) {
     var writer = Writer.open(World), reader = Reader.open(World)
@@ -155,15 +169,16 @@ test "a recycled copy is sent what it missed, until a full copy is cheaper" {
   }
 }
 
-test "a write past the end panics, even within the last block" {
+test "a write outside the state panics, even within the last block" {
   sim.allow_panics(1)
-  call = each(0, 1, 2)
+  call = each(0, 1, 2, 3)
   with World = zeros(10, block_size: 64) {
     expect tasks.isolated(() => {
       var writer = Writer.open(World)
       match call {
         0 => writer.set(10, 1)
         1 => writer.write(9, [1, 2])
+        2 => writer.set(-1, 1)
         else => writer.range_to_edit(5, 11).fill(1)
       }
     }) fails tasks.StopReport(_)

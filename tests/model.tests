@@ -4,7 +4,7 @@ import triplebuffer { BlockSize, Reader, TripleBuffer, Writer }
 
 locked port World = TripleBuffer<u8>
 
-type Step = write(u16, u8, u8) | set(u16, u8) | publish | refresh
+type Step = write(u16, u8, u8) | set(u16, u8) | set_rows(u16, u8, i8, u8) | publish | refresh
 
 type Version { items: List<u8>, is_written: List<Bool> }
 
@@ -75,6 +75,15 @@ fn compare(size: Size, block_size: BlockSize, steps: [Step]) {
           at = Int(position) % size
           writer.set(at, value)
           model.write(at, at + 1, value)
+        }
+        :set_rows(position, width, stride, value) => {
+          for row in 0..4 {
+            for column in 0..Int(width) % 8 {
+              at = (Int(position) + row * Int(stride) + column).floor_mod(size)
+              writer.set(at, value)
+              model.write(at, at + 1, value)
+            }
+          }
         }
         :publish => {
           writer.publish(World)
