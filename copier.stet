@@ -1,7 +1,8 @@
 // Brings a stale list up to date, by patching the ranges that it missed or by copying all of it.
 
-import ./prefetch { ItemBytes }
-import ./range_set { Extent, Range, RangeSet }
+import ./changes { Changes, Extent, Range }
+import ./prefetch { ItemBytes, LineItems, prefetch_range }
+import ./section { Since }
 
 // `patched` holds the number of items that were copied.
 pub type Transfer = patched(Size) | copied_whole
@@ -14,29 +15,38 @@ const range_cost_bytes = 128
 // ahead makes a sparse patch about 1.5 times as fast.
 const prefetch_distance = 16
 
-// `ranges` is only scratch space, which is kept so that each transfer needn't allocate.
-pub type Copier { item_bytes: ItemBytes, ranges: List<Range> }
+// Returns whether a list of `size` items that lacks these changes should be copied whole.
+pub fn should_copy_whole(missed: Changes, since: Since, size: Size, item_bytes: ItemBytes) -> Bool {
+  // The bound settles most cases, and is much quicker to find.
+  is_full_copy_cheaper(missed.extent_bound(since), size, item_bytes)
+    and is_full_copy_cheaper(missed.extent(since), size, item_bytes)
+}
 
-pub fn Copier.new(item_bytes: ItemBytes) -> Copier { Copier { item_bytes, ranges: [] } }
-
-// Makes `stale` equal to `newest`, as long as they differ only within `missed`.
-pub fn Copier.transfer<T: Plain>(
-  edit self,
+// Patches the items of one section, and returns how many were copied.
+pub simd fn patch_section<T: Plain>(
   edit stale: [T],
   newest: [T],
-  missed: RangeSet,
-) -> Transfer {
+  missed: Changes,
+  index: Size,
+  since: Since,
+  line_items: LineItems,
+) -> Size {
   require stale.size == newest.size
 
-  extent = missed.extent()
-  if is_full_copy_cheaper(extent, newest.size, @item_bytes) {
-    stale.copy_from(newest)
-    return :copied_whole
-  }
+  word_count = missed.sections[index].word_count(since)
+  if word_count == 0 { return 0 }
 
-  missed.list_into(edit @ranges)
-  patch(edit stale, newest, @ranges)
-  :patched(extent.positions)
+  var ranges = List<Range>(), item_count = 0
+  ranges.reserve(2 * word_count)
+  missed.each_range(index, since, range => {
+    // `patch` only looks ahead, so its first ranges are fetched here.
+    if ranges.size < prefetch_distance { prefetch_both(stale, newest, range, line_items) }
+    ranges.push(range)
+    item_count += range.end - range.start
+  })
+
+  patch(edit stale, newest, ranges, line_items)
+  item_count
 }
 
 fn is_full_copy_cheaper(missed: Extent, size: Size, item_bytes: ItemBytes) -> Bool {
@@ -48,23 +58,27 @@ fn is_full_copy_cheaper(missed: Extent, size: Size, item_bytes: ItemBytes) -> Bo
   size - missed.positions <= missed.ranges * range_cost_bytes / item_bytes
 }
 
-fn patch<T: Plain>(edit stale: [T], newest: [T], ranges: [Range]) {
+fn patch<T: Plain>(edit stale: [T], newest: [T], ranges: [Range], line_items: LineItems) {
   require stale.size == newest.size
 
-  claim every range in ranges {
+  tested claim every range in ranges {
     every at in range.start..range.end { identical(stale[at], newest[at]) }
   }
 
-  claim every at in 0..stale.size {
+  tested claim every at in 0..stale.size {
     identical(stale[at], (old stale)[at]) or any range in ranges { range.start <= at < range.end }
   }
 
   for index, range in ranges {
     if ranges.get(index + prefetch_distance) is some(ahead) {
-      stale.prefetch(ahead.start)
-      newest.prefetch(ahead.start)
+      prefetch_both(stale, newest, ahead, line_items)
     }
 
     stale[range.start..range.end].copy_from(newest[range.start..range.end])
   }
+}
+
+inline fn prefetch_both<T: Plain>(stale: [T], newest: [T], range: Range, line_items: LineItems) {
+  prefetch_range(stale, range.start, range.end, line_items)
+  prefetch_range(newest, range.start, range.end, line_items)
 }

@@ -1,13 +1,17 @@
+import ./frame { Frame }
+
 const size = 1 << 14
 
 // Transfers `length` items out of every `stride`, from a list of ones to a list of zeros. The lists
 // differ everywhere, so the result shows just what was copied.
 fn transfer_stripes(length: Size, stride: Size, item_bytes: ItemBytes = 1) -> Transfer {
-  var missed = RangeSet.new(size, 0), stale = List.filled(size, u8(0))
-  for start in 0..size by stride { missed.add(start, start + length) }
-  var copier = Copier.new(item_bytes)
-  transfer = copier.transfer(edit stale, List.filled(size, u8(1)), missed)
-  expect stale == List.filled_by(size, at => u8(transfer is :copied_whole or at % stride < length))
+  var newest = Frame.first_draft(List.filled(size, u8(1)), 0, 1)
+  var stale = Frame.new(List.filled(size, u8(0)), 0, 1)
+  for start in 0..size by stride { newest.range_to_edit(start, start + length).fill(1) }
+  newest.finish()
+  transfer = stale.catch_up(newest, item_bytes)
+  expect stale.items
+    == List.filled_by(size, at => u8(transfer is :copied_whole or at % stride < length))
   transfer
 }
 

@@ -6,9 +6,10 @@
 // all the history that's needed, however far behind the reader falls.
 
 import hint
-import ./copier { Copier, Transfer }
-import ./prefetch { LineItems, prefetch_range }
-import ./range_set { BlockShift, RangeSet }
+import ./changes { BlockShift, Changes, Range }
+import ./copier { Transfer, patch_section, should_copy_whole }
+import ./prefetch { ItemBytes, LineItems, prefetch_range }
+import ./section { Keep, Since }
 
 // When the writer steps through the rows of a grid, this is how many rows ahead are fetched.
 const rows_ahead = 4
@@ -18,11 +19,9 @@ pub type Frame<T: Plain> {
   // In the writer's draft, this is the version that it will be published as.
   pub readonly version: Int,
   base_version: Int,
-  since_previous: RangeSet,
-  // In a draft, this only goes up to the previous version. `finish` adds the rest.
-  since_base: RangeSet,
+  changes: Changes,
   // The latest writes, each of which began where the one before it ended. They only go into
-  // `since_previous` when the run ends, so a loop over neighbors costs one comparison for each.
+  // `changes` when the run ends, so a loop over neighbors costs one comparison for each.
   run_start: Size = 0,
   run_end: Size = 0,
   // How far the run's start is from the previous run's.
@@ -32,15 +31,8 @@ pub type Frame<T: Plain> {
 
 // Returns version 0.
 pub fn Frame.new(take items: List<T>, shift: BlockShift, line_items: LineItems) -> Frame<T> {
-  unchanged = RangeSet.new(items.size, shift)
-  Frame {
-    items,
-    version: 0,
-    base_version: 0,
-    since_previous: unchanged,
-    since_base: unchanged,
-    line_items,
-  }
+  changes = Changes.new(items.size, shift)
+  Frame { items, version: 0, base_version: 0, changes, line_items }
 }
 
 // Returns a draft of version 1.
@@ -77,7 +69,7 @@ fn Frame.start_run(edit self, start: Size) {
 
   // Single items get a short path, so that the processor can overlap more of them.
   if @run_end - @run_start == 1 {
-    @since_previous.add(@run_start, @run_start + 1)
+    @changes.add_one(@run_start)
   } else {
     @end_row(start - @run_start)
   }
@@ -96,44 +88,50 @@ fn Frame.end_row(edit self, stride: Int) {
   }
 
   @stride = stride
-  @since_previous.add(@run_start, @run_end)
+  @changes.add(@run_start, @run_end)
 }
 
 // Makes a draft ready to be published.
 pub fn Frame.finish(edit self) {
-  @since_previous.add(@run_start, @run_end)
+  @changes.add(@run_start, @run_end)
   (@run_start, @run_end) = (0, 0)
-  @since_base.add_all(@since_previous)
 }
 
-// Returns what has changed between one of the other two copies and this finished frame.
-pub fn Frame.changes_since(self, version: Int) -> read RangeSet {
+// Lists what has changed between one of the other two copies and this finished frame.
+pub fn Frame.list_changes_since(self, version: Int, edit ranges: List<Range>) {
+  @changes.list_into(@since(version), edit ranges)
+}
+
+fn Frame.since(self, version: Int) -> Since {
   require version == @version - 1 or version == @base_version
 
-  if version == @version - 1 { @since_previous } else { @since_base }
+  if version == @version - 1 { :previous } else { :base }
 }
 
 // Turns a recycled copy into a draft of the version after `newest`.
-pub fn Frame.catch_up(edit self, newest: Frame<T>, edit copier: Copier) -> Transfer {
-  transfer = copier.transfer(edit @items, newest.items, newest.changes_since(@version))
-  @start_draft_after(newest)
-  transfer
-}
+pub fn Frame.catch_up(edit self, newest: Frame<T>, item_bytes: ItemBytes) -> Transfer {
+  since = newest.since(@version)
+  is_whole = should_copy_whole(newest.changes, since, @items.size, item_bytes)
 
-fn Frame.start_draft_after(edit self, newest: Frame<T>) {
   // The new base is the third copy, which is neither this one nor `newest`.
-  previous_version = newest.version - 1
-  base_version = if @version == previous_version { newest.base_version } else { previous_version }
-  if @base_version == base_version {
-    // The reader is stalled. Adding just one version's ranges keeps the cost from growing
-    // meanwhile.
-    @since_base.add_all(newest.since_previous)
-  } else {
-    @since_base.clear()
-    @since_base.add_all(newest.changes_since(base_version))
+  base_version = if since is :previous { newest.base_version } else { newest.version - 1 }
+  keep = Keep { recent: base_version < @version, earlier: base_version == @base_version }
+
+  section_size = @changes.section_size()
+  var item_count = 0
+  for index, edit section in @changes.sections {
+    edit stale = @items.chunk_up_to(index, section_size)
+    fresh = newest.items.chunk_up_to(index, section_size)
+    if is_whole {
+      stale.copy_from(fresh)
+    } else {
+      item_count += patch_section(edit stale, fresh, newest.changes, index, since, @line_items)
+    }
+
+    section.follow(newest.changes.sections[index], keep)
   }
 
-  @since_previous.clear()
   @base_version = base_version
   @version = newest.version + 1
+  if is_whole { :copied_whole } else { :patched(item_count) }
 }

@@ -1,13 +1,11 @@
-import ./range_set { Range }
-
 const size = 20
 
 // With items this large, patching is always cheaper than a full copy.
 const item_bytes = 4096
 
-fn positions(set: RangeSet) -> List<Int> {
+fn positions_since(frame: Frame<Int>, version: Int) -> List<Int> {
   var ranges = List<Range>(), found = List<Int>()
-  set.list_into(edit ranges)
+  frame.list_changes_since(version, edit ranges)
   for range in ranges {
     for position in range.start..range.end { found.push(position) }
   }
@@ -22,18 +20,17 @@ test "every pattern of skipped versions leaves each copy with exactly what it mi
     var draft = Frame.first_draft(zeros, 0, 1)
     var spare = Frame.new(zeros, 0, 1)
     var held = Frame.new(zeros, 0, 1)
-    var copier = Copier.new(item_bytes)
     for version in 1..=8 {
       draft.range_to_edit(version, version + 1)[0] = version
       draft.finish()
       for other in [spare.version, held.version] {
         missed = List.filled_by(version - other, n => other + 1 + n)
-        expect positions(draft.changes_since(other)) == missed
+        expect positions_since(draft, other) == missed
       }
 
       swap(edit draft, edit spare)
       missed_count = version - draft.version
-      expect draft.catch_up(spare, edit copier) == :patched(missed_count)
+      expect draft.catch_up(spare, item_bytes) == :patched(missed_count)
       expect draft.items == List.filled_by(size, n => if n <= version { n } else { 0 })
       expect draft.version == version + 1
 
@@ -45,9 +42,8 @@ test "every pattern of skipped versions leaves each copy with exactly what it mi
 
 test "catching up leaves alone what the copy didn't miss" {
   var newest = Frame.first_draft([1, 1, 1, 1], 0, 1), stale = Frame.new([7, 7, 7, 7], 0, 1)
-  var copier = Copier.new(item_bytes)
   newest.range_to_edit(1, 3).fill(2)
   newest.finish()
-  expect stale.catch_up(newest, edit copier) == :patched(2)
+  expect stale.catch_up(newest, item_bytes) == :patched(2)
   expect stale.items == [7, 2, 2, 7]
 }

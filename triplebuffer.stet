@@ -16,13 +16,13 @@
 
 pub module
 
-import ./copier { Copier }
+import ./changes
+import ./copier
 import ./frame { Frame }
 import ./prefetch { items_per_line }
-import ./range_set
 
 // The positions from `start` up to, but not including, `end`.
-pub type Range = range_set.Range
+pub type Range = changes.Range
 
 // A number of items. Changes are tracked in blocks of this size, so 1 gives exact ranges.
 pub type BlockSize = Size where it.is_power_of_two()
@@ -64,7 +64,7 @@ pub fn TripleBuffer.new(
   spare = Frozen.of(Frame.new(initial, shift, line_items))
   reader = Reader { buffer_id: id, frame: Frozen.of(Frame.new(initial, shift, line_items)) }
   draft = Frame.first_draft(initial, shift, line_items)
-  writer = Writer { buffer_id: id, draft, copier: Copier.new(item_bytes) }
+  writer = Writer { buffer_id: id, draft, item_bytes }
   TripleBuffer { id, spare, unopened_writer: writer, unopened_reader: reader }
 }
 
@@ -105,7 +105,7 @@ internal fn TripleBuffer.swap_if_newer(edit self, id: Int, edit frame: Frozen<Fr
 }
 
 // The side that changes the state. The reader sees nothing of a change until it's published.
-pub unique type Writer<T: Plain> { buffer_id: Int, draft: Frame<T>, copier: Copier }
+pub unique type Writer<T: Plain> { buffer_id: Int, draft: Frame<T>, item_bytes: ItemBytes }
 
 pub fn Writer.open(buffer: port TripleBuffer<T>) -> Writer<T> fails AlreadyOpen {
   buffer.take_writer() else fail AlreadyOpen.writer
@@ -148,7 +148,7 @@ pub fn Writer.publish(edit self, buffer: port TripleBuffer<T>) -> ignorable Tran
   }
 
   @draft = recycled.into_owned()
-  @draft.catch_up(newest, edit @copier)
+  @draft.catch_up(newest, @item_bytes)
 }
 
 // The side that looks at the state. What it shows stays the same until the next `refresh`.
@@ -175,7 +175,7 @@ pub fn Reader.refresh(edit self, buffer: port TripleBuffer<T>) {
     @has_looked = true
     if not @frame.items.is_empty() { @changed.push(Range { start: 0, end: @frame.items.size }) }
   } else if @frame.version > seen_version {
-    @frame.changes_since(seen_version).list_into(edit @changed)
+    @frame.list_changes_since(seen_version, edit @changed)
   }
 }
 

@@ -1,6 +1,6 @@
 // Compares the package with a plain version, which keeps a whole copy of every published version.
 import random
-import triplebuffer { BlockSize, Reader, TripleBuffer, Writer }
+import triplebuffer { BlockSize, Reader, Transfer, TripleBuffer, Writer }
 
 locked port World = TripleBuffer<u8>
 
@@ -8,7 +8,7 @@ type Step = write(u16, u8, u8) | set(u16, u8) | set_rows(u16, u8, i8, u8) | publ
 
 type Version { items: List<u8>, is_written: List<Bool> }
 
-type Model { draft: Version, published: List<Version>, seen: Int? = none }
+type Model { draft: Version, published: List<Version>, seen: Int? = none, spare: Int = 0 }
 
 fn Model.new(items: [u8]) -> Model {
   first = Version { items, is_written: List.filled(items.size, false) }
@@ -20,22 +20,46 @@ fn Model.write(edit self, start: Int, end: Int, value: u8) {
   @draft.is_written[start..end].fill(true)
 }
 
-fn Model.publish(edit self) {
-  @published.push(@draft)
-  @draft.is_written.fill(false)
-}
-
-// Moves the reader to the newest version, and returns which blocks it has to be told about.
-fn Model.refresh(edit self, block_size: Size) -> List<Bool> {
-  var is_due = List.filled(@draft.items.size.ceil_div(block_size), @seen is none)
-  if @seen is some(seen) {
-    for version in @published[seen + 1..] {
-      for at, is_written in version.is_written {
-        if is_written { is_due[at / block_size] = true }
-      }
+// Returns which positions are in a block that a later version than `known` wrote to.
+fn Model.missed_by(self, known: Int, block_size: Size) -> List<Bool> {
+  size = @draft.items.size
+  var is_due = List.filled(size.ceil_div(block_size), false)
+  for version in @published[known + 1..] {
+    for at, is_written in version.is_written {
+      if is_written { is_due[at / block_size] = true }
     }
   }
 
+  List.filled_by(size, at => is_due[at / block_size])
+}
+
+// Publishes the draft, and returns how the spare copy has to be brought up to date.
+fn Model.publish(edit self, block_size: Size, item_bytes: Int) -> Transfer {
+  @published.push(@draft)
+  @draft.is_written.fill(false)
+  missed = @missed_by(@spare, block_size)
+  @spare = @published.size - 1
+
+  var positions = 0, ranges = 0
+  for at, is_missed in missed {
+    if is_missed { positions += 1 }
+    if is_missed and (at == 0 or not missed[at - 1]) { ranges += 1 }
+  }
+
+  patch_cost = positions * item_bytes + ranges * 128
+  if missed.size * item_bytes <= patch_cost { :copied_whole } else { :patched(positions) }
+}
+
+// Moves the reader to the newest version, and returns which positions it has to be told about.
+fn Model.refresh(edit self, block_size: Size) -> List<Bool> {
+  is_due = if @seen is some(seen) {
+    @missed_by(seen, block_size)
+  } else {
+    List.filled(@draft.items.size, true)
+  }
+
+  held = @seen else 0
+  if @spare > held { @spare = held }
   @seen = @published.size - 1
   is_due
 }
@@ -86,13 +110,11 @@ fn compare(size: Size, block_size: BlockSize, steps: [Step]) {
           }
         }
         :publish => {
-          writer.publish(World)
-          model.publish()
+          expect writer.publish(World) == model.publish(block_size, item_bytes)
         }
         :refresh => {
           reader.refresh(World)
-          is_due = model.refresh(block_size)
-          expect covered(reader) == List.filled_by(size, at => is_due[at / block_size])
+          expect covered(reader) == model.refresh(block_size)
           for range in reader.changes() {
             screen[range.start..range.end].copy_from(reader.items()[range.start..range.end])
           }
@@ -130,4 +152,28 @@ test "it agrees over long runs, with a reader that's eager, slow or nearly stall
   })
 
   compare(4500, each(1, 16), steps)
+}
+
+// Changes are recorded in sections of 32,768 blocks, so these writes are near a section's edge.
+test "it agrees on a state of several sections" {
+  set_time_limit(120s)
+  (size, block_size) = each((32_768, 1), (65_600, 1), (65_601, 2))
+  var rng = random.new(u64(size))
+  steps = List.filled_by(60, _ => {
+    position = u16.wrap(32_768 * rng.below(3) + rng.below(200) - 100)
+    value = u8(rng.below(256))
+    match rng.below(6) {
+      0 => Step.refresh
+      1 | 2 => Step.publish
+      3 => Step.set(position, value)
+      4 => Step.set_rows(position, u8(rng.below(8)), i8(rng.below(41) - 20), value)
+      else => Step.write(position, u8(rng.below(256)), value)
+    }
+  })
+
+  compare(size, block_size, steps)
+}
+
+test "it agrees when a block is far larger than the state" (steps: List<Step>) {
+  compare(100, 1 << each(20, 41, 56), steps)
 }
