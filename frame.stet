@@ -6,6 +6,7 @@
 // all the history that's needed, however far behind the reader falls.
 
 import hint
+import parallel
 import ./changes { BlockShift, Changes, Range }
 import ./copier { Transfer, patch_section, should_copy_whole }
 import ./prefetch { ItemBytes, LineItems, prefetch_range }
@@ -117,21 +118,27 @@ pub fn Frame.catch_up(edit self, newest: Frame<T>, item_bytes: ItemBytes) -> Tra
   base_version = if since is :previous { newest.base_version } else { newest.version - 1 }
   keep = Keep { recent: base_version < @version, earlier: base_version == @base_version }
 
+  // The time goes on waiting for memory, and each core can only wait for so much at once. So idle
+  // cores take some of the sections. A short loop stays on this thread.
   section_size = @changes.section_size()
-  var item_count = 0
-  for index, edit section in @changes.sections {
-    edit stale = @items.chunk_up_to(index, section_size)
+  line_items = @line_items
+  edit items = @items[..]
+  edit sections = @changes.sections[..]
+  var item_counts = List<Size>.filled(sections.size, 0)
+  parallel.each_index(sections.size, index => {
+    edit stale = items.chunk_up_to(index, section_size)
     fresh = newest.items.chunk_up_to(index, section_size)
     if is_whole {
       stale.copy_from(fresh)
     } else {
-      item_count += patch_section(edit stale, fresh, newest.changes, index, since, @line_items)
+      item_counts[index] =
+        patch_section(edit stale, fresh, newest.changes, index, since, line_items)
     }
 
-    section.follow(newest.changes.sections[index], keep)
-  }
+    sections[index].follow(newest.changes.sections[index], keep)
+  })
 
   @base_version = base_version
   @version = newest.version + 1
-  if is_whole { :copied_whole } else { :patched(item_count) }
+  if is_whole { :copied_whole } else { :patched(item_counts.sum()) }
 }
