@@ -5,7 +5,6 @@
 // are the only two versions that anyone can ask for the changes since. So two sets of ranges are
 // all the history that's needed, however far behind the reader falls.
 
-import hint
 import parallel
 import ./changes { BlockShift, Changes, Range }
 import ./copier { Transfer, patch_section, should_copy_whole }
@@ -51,19 +50,15 @@ pub fn Frame.first_draft(
 pub inline fn Frame.range_to_edit(edit self, start: Size, end: Size) -> edit [T] {
   require start <= end <= @items.size
 
-  if start != @run_end {
-    hint.cold_path()
-    @start_run(start)
-  }
-
+  if start != @run_end { @start_run(start) }
   @run_end = end
   @items[start..end]
 }
 
-// Records the current run, and begins another.
-fn Frame.start_run(edit self, start: Size) {
-  hint.no_inline()
-
+// Records the current run, and begins another. As a call, this would make the caller's loop save
+// its registers, and those stores would take the place of scattered writes in the processor's
+// queue.
+inline fn Frame.start_run(edit self, start: Size) {
   // The write comes at once, but without this, scattered writes wait for memory one after another,
   // and take three times as long.
   @items.prefetch(start)
@@ -80,8 +75,7 @@ fn Frame.start_run(edit self, start: Size) {
 
 // Records a run of several items. Runs that are evenly spaced are probably the rows of a grid, and
 // are too far apart for the processor to see that itself.
-fn Frame.end_row(edit self, stride: Int) {
-  hint.no_inline()
+inline fn Frame.end_row(edit self, stride: Int) {
   if stride == @stride {
     ahead = (1 + rows_ahead) * stride
     prefetch_range(@items, @run_start + ahead, @run_end + ahead, @line_items)
