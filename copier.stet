@@ -15,11 +15,25 @@ const range_cost_bytes = 128
 // ahead makes a sparse patch about 1.5 times as fast.
 const prefetch_distance = 16
 
-// Returns whether a list of `size` items that lacks these changes should be copied whole.
-pub fn should_copy_whole(missed: Changes, since: Since, size: Size, item_bytes: ItemBytes) -> Bool {
-  // The bound settles most cases, and is much quicker to find.
-  is_full_copy_cheaper(missed.extent_bound(since), size, item_bytes)
+// Other cores take some 20 us to wake, so they're only asked to help with a job that may cost as
+// much as copying this many bytes.
+const min_shared_bytes = 2 << 20
+
+pub data Plan { is_whole: Bool, is_worth_sharing: Bool }
+
+// Decides how to update a list of `size` items that lacks these changes.
+pub fn Plan.new(missed: Changes, since: Since, size: Size, item_bytes: ItemBytes) -> Plan {
+  // The bound settles most cases, and is much quicker to find than the extent.
+  bound = missed.extent_bound(since)
+  is_whole = is_full_copy_cheaper(bound, size, item_bytes)
     and is_full_copy_cheaper(missed.extent(since), size, item_bytes)
+  cost = if is_whole {
+    size
+  } else {
+    bound.positions + bound.ranges * range_cost_bytes / item_bytes
+  }
+
+  Plan { is_whole, is_worth_sharing: cost > min_shared_bytes / item_bytes }
 }
 
 // Patches the items of one section, and returns how many were copied.

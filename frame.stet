@@ -7,7 +7,7 @@
 
 import parallel
 import ./changes { BlockShift, Changes, Range }
-import ./copier { Transfer, patch_section, should_copy_whole }
+import ./copier { Plan, Transfer, patch_section }
 import ./prefetch { ItemBytes, LineItems, prefetch_range }
 import ./section { Keep, Since }
 
@@ -106,33 +106,46 @@ fn Frame.since(self, version: Int) -> Since {
 // Turns a recycled copy into a draft of the version after `newest`.
 pub fn Frame.catch_up(edit self, newest: Frame<T>, item_bytes: ItemBytes) -> Transfer {
   since = newest.since(@version)
-  is_whole = should_copy_whole(newest.changes, since, @items.size, item_bytes)
+  plan = Plan.new(newest.changes, since, @items.size, item_bytes)
 
   // The new base is the third copy, which is neither this one nor `newest`.
   base_version = if since is :previous { newest.base_version } else { newest.version - 1 }
   keep = Keep { recent: base_version < @version, earlier: base_version == @base_version }
 
-  // The time goes on waiting for memory, and each core can only wait for so much at once. So idle
-  // cores take some of the sections. A short loop stays on this thread.
   section_size = @changes.section_size()
-  line_items = @line_items
   edit items = @items[..]
   edit sections = @changes.sections[..]
-  var item_counts = List<Size>.filled(sections.size, 0)
-  parallel.each_index(sections.size, index => {
-    edit stale = items.chunk_up_to(index, section_size)
-    fresh = newest.items.chunk_up_to(index, section_size)
-    if is_whole {
-      stale.copy_from(fresh)
-    } else {
-      item_counts[index] =
-        patch_section(edit stale, fresh, newest.changes, index, since, line_items)
-    }
+  var item_count = 0
+  if plan.is_worth_sharing {
+    // The time goes on waiting for memory, and each core can only wait for so much at once.
+    var item_counts = List<Size>.filled(sections.size, 0)
+    parallel.each_index(sections.size, index => {
+      edit stale = items.chunk_up_to(index, section_size)
+      item_counts[index] = newest.send_section(index, edit stale, since, plan)
+      sections[index].follow(newest.changes.sections[index], keep)
+    })
 
-    sections[index].follow(newest.changes.sections[index], keep)
-  })
+    item_count = item_counts.sum()
+  } else {
+    for index in 0..sections.size {
+      edit stale = items.chunk_up_to(index, section_size)
+      item_count += newest.send_section(index, edit stale, since, plan)
+      sections[index].follow(newest.changes.sections[index], keep)
+    }
+  }
 
   @base_version = base_version
   @version = newest.version + 1
-  if is_whole { :copied_whole } else { :patched(item_counts.sum()) }
+  if plan.is_whole { :copied_whole } else { :patched(item_count) }
+}
+
+// Updates one section of an older copy's items, and returns how many were copied.
+inline fn Frame.send_section(self, index: Size, edit stale: [T], since: Since, plan: Plan) -> Size {
+  fresh = @items.chunk_up_to(index, @changes.section_size())
+  if plan.is_whole {
+    stale.copy_from(fresh)
+    return fresh.size
+  }
+
+  patch_section(edit stale, fresh, @changes, index, since, @line_items)
 }

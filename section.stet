@@ -49,10 +49,11 @@ pub simd fn Section.follow(edit self, newest: Section, keep: Keep) {
   for group in 0..group_count {
     // While the reader is stalled, the earlier marks aren't visited, so the cost doesn't grow.
     outdated = @summary[group].since(if keep.earlier { :previous } else { :base })
+    added = newest.summary[group].recent
+    if (outdated | added) == 0 { continue }
+
     each_set_bit(outdated, group, at => { @words[at] = @words[at].aged(keep) })
     @summary[group] = @summary[group].aged(keep)
-
-    added = newest.summary[group].recent
     each_set_bit(added, group, at => { @words[at].earlier |= newest.words[at].recent })
     @summary[group].earlier |= added
   }
