@@ -16,6 +16,7 @@
 
 pub module
 
+import parallel
 import ./changes
 import ./copier
 import ./frame { Frame }
@@ -61,9 +62,12 @@ pub fn TripleBuffer.new(
   // A default that isn't a power of two is rounded down to one.
   shift = (block_size else line_items).bit_width() - 1
   id = Random.below(Int.max_value())
+  draft = Frame.first_draft(parallel.map(initial, item => item), shift, line_items)
+  held = Frame.new(parallel.map(initial, item => item), shift, line_items)
+  reader = Reader { buffer_id: id, frame: Frozen.of(held) }
+
+  // A list of zeros has no memory until it's written to. As the spare, it gets that on all cores.
   spare = Frozen.of(Frame.new(initial, shift, line_items))
-  reader = Reader { buffer_id: id, frame: Frozen.of(Frame.new(initial, shift, line_items)) }
-  draft = Frame.first_draft(initial, shift, line_items)
   writer = Writer { buffer_id: id, draft, item_bytes }
   TripleBuffer { id, spare, unopened_writer: writer, unopened_reader: reader }
 }
