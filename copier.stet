@@ -75,11 +75,11 @@ fn is_full_copy_cheaper(missed: Extent, size: Size, item_bytes: ItemBytes) -> Bo
 fn patch<T: Plain>(edit stale: [T], newest: [T], ranges: [Range], line_items: LineItems) {
   require stale.size == newest.size
 
-  tested claim every range in ranges {
+  claim every range in ranges {
     every at in range.start..range.end { identical(stale[at], newest[at]) }
   }
 
-  tested claim every at in 0..stale.size {
+  claim every at in 0..stale.size {
     identical(stale[at], (old stale)[at]) or any range in ranges { range.start <= at < range.end }
   }
 

@@ -55,9 +55,8 @@ pub inline fn Frame.range_to_edit(edit self, start: Size, end: Size) -> edit [T]
   @items[start..end]
 }
 
-// Records the current run, and begins another. As a call, this would make the caller's loop save
-// its registers, and those stores would take the place of scattered writes in the processor's
-// queue.
+// Records the current run, and begins another. It's inline because a call makes the caller's loop
+// save its registers, and those stores crowd scattered writes out of the processor's queue.
 inline fn Frame.start_run(edit self, start: Size) {
   // The write comes at once, but without this, scattered writes wait for memory one after another,
   // and take three times as long.

@@ -129,12 +129,17 @@ pub inline fn Writer.range_to_edit(edit self, start: Size, end: Size) -> edit [T
 pub inline fn Writer.set(edit self, at: Int, item: T) {
   require 0 <= at < @items().size
 
+  claim never allocates
+
   @range_to_edit(at, at + 1)[0] = item
 }
 
 // Overwrites the items from `start` on.
 pub inline fn Writer.write(edit self, start: Size, items: [T]) {
   require start + items.size <= @items().size
+
+  // Callers may rely on this, so even a huge write isn't shared with other cores.
+  claim never allocates
 
   @range_to_edit(start, start + items.size).copy_from(items)
 }
