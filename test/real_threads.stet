@@ -6,15 +6,16 @@ import triplebuffer { Reader, TripleBuffer, Writer }
 
 locked port World = TripleBuffer<u8>
 
-data Run { size: Size, last_version: Int }
+data Run { size: Size, last_version: Int, max_writes: Int = 20 }
 data Broken { rule: Text }
 
 // The writes of each version follow from its number, so the reader can work them out for itself.
 // Every 500th version overwrites the whole state.
-fn each_write(version: Int, size: Size, write: fn(Size, Size, u8)) {
+fn each_write(version: Int, run: Run, write: fn(Size, Size, u8)) {
+  size = run.size
   var rng = random.new(u64(version))
   if version % 500 == 0 { write(0, size, u8(rng.below(256))) }
-  for _ in 0..rng.below(20) {
+  for _ in 0..rng.below(run.max_writes) {
     start = rng.below(size)
     write(start, min(start + rng.below(200), size), u8(rng.below(256)))
   }
@@ -23,11 +24,7 @@ fn each_write(version: Int, size: Size, write: fn(Size, Size, u8)) {
 fn write_versions(run: Run) {
   var writer = Writer.open(World)
   for version in 1..=run.last_version {
-    each_write(
-      version,
-      run.size,
-      (start, end, value) => writer.range_to_edit(start, end).fill(value),
-    )
+    each_write(version, run, (start, end, value) => writer.range_to_edit(start, end).fill(value))
     writer.publish(World)
   }
 }
@@ -42,7 +39,7 @@ fn read_versions(run: Run) {
     if reader.changes().is_empty() and reader.version() == seen_version { continue }
 
     for version in seen_version + 1..=reader.version() {
-      each_write(version, run.size, (start, end, value) => expected[start..end].fill(value))
+      each_write(version, run, (start, end, value) => expected[start..end].fill(value))
     }
 
     for range in reader.changes() {
@@ -91,6 +88,8 @@ fn main() {
     Run { size: 20_001, last_version: 200_000 },
     Run { size: 4 << 20, last_version: 50_000 },
     Run { size: 256 << 20, last_version: 3000 },
+    // These patches are large enough for other cores to help with.
+    Run { size: (64 << 20) + 77, last_version: 1200, max_writes: 10_000 },
   ] {
     with World = zeros(run.size) {
       cores.each(2, core => if core == 0 { write_versions(run) } else { read_versions(run) })
