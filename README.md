@@ -71,17 +71,26 @@ demo/main.stet is a larger example, which walks Langton's ant over 16 million ce
     stet build demo/main.stet -o tmp/demo && tmp/demo
 
 ## Speed
-These are from bench/main.stet on one Xeon core, with scattered 8-byte writes and a reader that
+These are from bench/main.stet on four Xeon cores, with scattered 8-byte writes and a reader that
 looks at every version. A triple buffer without catch-up pays for a full copy on every version.
 
 | State | Full copy | `publish` after 100 writes | after one write per 4 KiB | after one per 128 bytes |
 |-|-|-|-|-|
-| 1 MiB | 50 µs | 3 µs | 7 µs | 63 µs, copied whole |
-| 64 MiB | 8 ms | 14 µs | 0.7 ms | 8.4 ms, copied whole |
-| 1 GiB | 132 ms | 53 µs | 13 ms | 133 ms, copied whole |
+| 1 MiB | 50 µs | 5 µs | 9 µs | 70 µs, copied whole |
+| 64 MiB | 9 ms | 11 µs | 0.25 ms | 3.2 ms, copied whole |
+| 1 GiB | 138 ms | 39 µs | 4.8 ms | 63 ms, copied whole |
 
-It keeps three copies of the state, six bits for each block, and a list of ranges on each side.
-However many versions the reader skips, no history piles up.
+bench/grid.stet is a simulation on 8,192 by 8,192 floats, with a display at 60 frames a second. It
+publishes 5,000 versions in about 3.3 s, or 4.7 s on two cores, and peaks at 1,038 MiB, of which the
+three copies and the display's picture are 1,024. bench/patterns.stet times other ways of writing.
+
+- **A large publish borrows idle cores,** and so does `TripleBuffer.new`. That takes more CPU time
+  in all. To limit it, set `STET_CORES` or call `cores.at_most`.
+- **Write in ascending order where you can.** A write that begins where the last one ended costs
+  one comparison to record, so `set` in a loop takes about 1 ns an item.
+
+It keeps three copies of the state, six bits for each block (and at least 25 KB), and the reader's
+list of ranges. However many versions the reader skips, no history piles up.
 
 ## What's proved and what's tested
 Proved, with `Int` standing in for the item type:
@@ -91,10 +100,12 @@ Proved, with `Int` standing in for the item type:
 - A patch copies every item in the ranges that it's given, and changes no other.
 - The test for a full copy is true exactly when the whole state is no larger than the missed bytes
   plus 128 for each range. That figure is an estimate, from measurements.
+- `set` and `write` never allocate.
 
-Only tested: recording and listing the ranges, working out which of them a copy has missed, and so
-the overall promises, that the reader sees one whole version and is told of every change. The tests
-compare the package with a plain model that keeps every version, run the two sides in simulated
-orders, and run them on real threads with up to 256 MiB of state.
+Only tested: recording, counting and listing the ranges, working out which of them a copy has
+missed, dividing the copying among cores, and so the overall promises, that the reader sees one
+whole version and is told of every change. The tests compare the package with a plain model that
+keeps every version, run the two sides in simulated orders, and run them on real threads with up to
+256 MiB of state.
 
 Checked at run time: a position outside the state panics, as does passing another buffer's port.
