@@ -10,12 +10,47 @@ pub data Extent { ranges: Size, positions: Size }
 // A block has `1 << shift` items.
 pub type BlockShift = Int where 0 <= it <= 56
 
-pub type Changes { limit: Size, shift: BlockShift, pub sections: List<Section> }
+pub type Changes {
+  pub readonly limit: Size,
+  pub readonly shift: BlockShift,
+  pub sections: List<Section>,
+}
+
+// There are just enough sections, and no block past the end is marked. This is a claim of Frame's,
+// since a frame edits the sections itself.
+pub spec fn Changes.is_valid(self) -> Bool {
+  block_count = blocks_in(@limit, @shift)
+  @sections.size == block_count.ceil_div(section_blocks) and every block: Int {
+    if is_marked(@sections, :base, block) { block < block_count }
+  }
+}
+
+// Whether a position is in a block that's marked as changed.
+pub spec fn Changes.has(self, since: Since, at: Int) -> Bool {
+  0 <= at < @limit and is_marked(@sections, since, at >> @shift)
+}
+
+pub spec fn is_marked(sections: [Section], since: Since, block: Int) -> Bool {
+  0 <= block < sections.size * section_blocks
+    and sections[block / section_blocks].has(since, block % section_blocks)
+}
+
+pub spec fn blocks_in(limit: Size, shift: BlockShift) -> Int { (limit + (1 << shift) - 1) >> shift }
+
+// Whether a block has a position in `start..end`.
+pub spec fn touches(start: Int, end: Int, shift: BlockShift, block: Int) -> Bool {
+  start < end and start >> shift <= block <= (end - 1) >> shift
+}
 
 const all_bits = u64.max_value()
 
 // Returns a record of no changes, which can hold the positions below `limit`.
 pub fn Changes.new(limit: Size, shift: BlockShift) -> Changes {
+  claim result.is_valid() and result.limit == limit and result.shift == shift
+  claim every since: Since {
+    every block: Int { not is_marked(result.sections, since, block) }
+  }
+
   section_count = limit.ceil_div(1 << shift).ceil_div(section_blocks)
   Changes { limit, shift, sections: List.filled_by(section_count, _ => Section.new()) }
 }
@@ -31,27 +66,62 @@ pub fn Changes.section_size(self) -> Size {
 pub inline fn Changes.add(edit self, start: Size, end: Size) {
   require start <= end <= @limit
 
+  claim every since: Since {
+    every block: Int {
+      is_marked(@sections, since, block)
+        == (is_marked(old @sections, since, block) or touches(start, end, @shift, block))
+    }
+  }
+
   if start == end { return }
   first = start >> @shift
   last = (end - 1) >> @shift
   var bits = all_bits <<% (first & 63)
   for word in first >> 6..last >> 6 {
+    invariant bits == if word == first >> 6 { all_bits <<% (first & 63) } else { all_bits }
+    invariant every since: Since {
+      every block: Int {
+        is_marked(@sections, since, block)
+          == (is_marked(old @sections, since, block) or first <= block < word * 64)
+      }
+    }
+
+    prove every k in 0..64 { has_bit(bits, k) == (first <= word * 64 + k) }
     @mark(word, bits)
     bits = all_bits
   }
 
-  @mark(last >> 6, bits & (all_bits >> (63 - (last & 63))))
+  bits &= all_bits >> (63 - (last & 63))
+  prove every k in 0..64 { has_bit(bits, k) == (first <= (last >> 6) * 64 + k <= last) }
+  prove has_bit(bits, last & 63)
+  @mark(last >> 6, bits)
 }
 
 // The same, for one position.
 pub inline fn Changes.add_one(edit self, at: Size) {
   require at < @limit
 
+  claim every since: Since {
+    every block: Int {
+      is_marked(@sections, since, block)
+        == (is_marked(old @sections, since, block) or block == at >> @shift)
+    }
+  }
+
   block = at >> @shift
   @mark(block >> 6, u64(1) << (block & 63))
 }
 
 inline fn Changes.mark(edit self, word: Size, bits: u64) {
+  proved require bits != 0
+
+  claim every since: Since {
+    every block: Int {
+      is_marked(@sections, since, block)
+        == (is_marked(old @sections, since, block) or has_bit(bits, block - word * 64))
+    }
+  }
+
   @sections[word / section_words].mark(word % section_words, bits)
 }
 
