@@ -1,9 +1,21 @@
 // Remembers which parts of a long list have changed, in blocks of items.
 
-import ./section { Section, Since, section_blocks, section_words }
+part proofs/changes
+
+import ./section { Progress, Section, Since, progress, section_blocks, section_words }
 
 // The positions from `start` up to, but not including, `end`.
 pub data Range { start: Size, end: Size }
+
+pub spec fn covers(ranges: [Range], at: Int) -> Bool {
+  any range in ranges { range.start <= at < range.end }
+}
+
+// Whether the ranges are in order and below `limit`, and none is empty or touches another.
+pub spec fn are_tidy(ranges: [Range], limit: Int) -> Bool {
+  (every range in ranges { range.start < range.end <= limit })
+    and every i in 1..ranges.size { ranges[i - 1].end < ranges[i].start }
+}
 
 pub data Extent { ranges: Size, positions: Size }
 
@@ -36,6 +48,29 @@ pub spec fn is_marked(sections: [Section], since: Since, block: Int) -> Bool {
 }
 
 pub spec fn blocks_in(limit: Size, shift: BlockShift) -> Int { (limit + (1 << shift) - 1) >> shift }
+
+// The first position of a block, or the limit if it has none.
+pub spec fn Changes.block_start(self, block: Int) -> Int {
+  opaque
+
+  require block >= 0
+
+  claim 0 <= result <= @limit and (result < @limit) == (block < blocks_in(@limit, @shift))
+  claim every at in 0..@limit { (result <= at) == (block <= at >> @shift) }
+
+  min(block << @shift, @limit)
+}
+
+pub spec fn Changes.section_start(self, index: Int) -> Int {
+  require index >= 0
+
+  @block_start(index * section_blocks)
+}
+
+// Whether the positions in `start..end` have changed, and those in `from..start` haven't.
+pub spec fn Changes.is_next_range(self, since: Since, from: Int, start: Int, end: Int) -> Bool {
+  from <= start <= end and every at in from..end { @has(since, at) == (at >= start) }
+}
 
 // Whether a block has a position in `start..end`.
 pub spec fn touches(start: Int, end: Int, shift: BlockShift, block: Int) -> Bool {
@@ -136,7 +171,8 @@ pub simd fn Changes.extent_bound(self, since: Since) -> Extent {
 pub simd fn Changes.extent(self, since: Since) -> Extent {
   var ranges = 0, blocks = 0, end_block = -1
   for index, section in @sections {
-    section.each_word(since, (at, bits) => {
+    var next_word = progress(0)
+    section.each_word(since, edit next_word, (at, bits) => {
       first_block = index * section_blocks + at * 64
       ranges += (bits & ~((bits <<% 1) | u64(end_block == first_block))).count_ones()
       blocks += bits.count_ones()
@@ -149,32 +185,70 @@ pub simd fn Changes.extent(self, since: Since) -> Extent {
 }
 
 // Calls `visit` with the changed ranges of one section, in order. They're counted from the start of
-// the section, and are split at the edge of each word.
-pub inline fn Changes.each_range(self, index: Size, since: Since, visit: fn(Range)) {
+// the section, and are split at the edge of each word. `done` is where the last one ended.
+pub inline fn Changes.each_range(
+  self,
+  index: Size,
+  since: Since,
+  edit done: Progress,
+  visit: fn(Range),
+) {
+  proved require @is_valid() and index < @sections.size and done == 0
+
   limit = @limit - index * @section_size()
-  @sections[index].each_word(since, (at, bits) => {
-    var firsts = bits & ~(bits <<% 1), lasts = bits & ~(bits >> 1)
-    while lasts != 0 {
-      start = (at * 64 + firsts.trailing_zeros()) << @shift
-      end = (at * 64 + lasts.trailing_zeros() + 1) << @shift
-      visit(Range { start, end: min(end, limit) })  // The last block may be short.
-      firsts &= firsts - 1
-      lasts &= lasts - 1
-    }
+  spec offset = @section_start(index)
+  var done_blocks = progress(0)
+  proof section_bounds(self, index)
+  @sections[index].each_run(since, edit done_blocks, (first, end_block) => {
+    invariant done_blocks >= 0 and done >= 0
+    invariant offset + done == @block_start(index * section_blocks + done_blocks)
+
+    proof run_is_next_range(self, index, since, done_blocks, first, end_block)
+    end = min(end_block << @shift, limit)  // The last block may be short.
+    visit(Range { start: first << @shift, end })
+    done = progress(end)
   })
+
+  proof run_is_next_range(self, index, since, done_blocks, section_blocks, section_blocks)
 }
 
 // Replaces the contents of `ranges` with the changed ranges, in order. No two of them touch.
 pub simd fn Changes.list_into(self, since: Since, edit ranges: List<Range>) {
+  proved require @is_valid()
+  claim are_tidy(ranges, @limit)
+  claim every at: Int { covers(ranges, at) == @has(since, at) }
+
   ranges.clear()
   for index in 0..@sections.size {
+    invariant @is_listed(since, ranges, @section_start(index))
+
     offset = index * @section_size()
-    @each_range(index, since, range => {
-      if edit ranges.last() is some(last) and last.end == offset + range.start {
-        last.end = offset + range.end
-      } else {
-        ranges.push(Range { start: offset + range.start, end: offset + range.end })
-      }
+    proof section_bounds(self, index)
+    var done = progress(0)
+    @each_range(index, since, edit done, range => {
+      invariant @is_listed(since, ranges, offset + done)
+
+      prove @is_next_range(since, offset + done, offset + range.start, offset + range.end)
+      prove range.start < range.end and offset + range.end <= @limit
+      append_range(edit ranges, offset + range.start, offset + range.end)
     })
+
+    spec end = @section_start(index + 1)
+    prove @is_next_range(since, offset + done, end, end)
+  }
+}
+
+// Adds a range after the others, and joins it to the last of them if they touch.
+inline fn append_range(edit ranges: List<Range>, start: Size, end: Size) {
+  proved require are_tidy(ranges, start) and start < end
+  claim are_tidy(ranges, end)
+  claim every at: Int {
+    covers(ranges, at) == (covers(old ranges, at) or start <= at < end)
+  }
+
+  if edit ranges.last() is some(last) and last.end == start {
+    last.end = end
+  } else {
+    ranges.push(Range { start, end })
   }
 }

@@ -2,7 +2,7 @@
 
 import ./changes { Changes, Extent, Range }
 import ./prefetch { ItemBytes, LineItems, prefetch_range }
-import ./section { Since }
+import ./section { Since, progress }
 
 // `patched` holds the number of items that were copied.
 pub type Transfer = patched(Size) | copied_whole
@@ -47,12 +47,18 @@ pub simd fn patch_section<T: Plain>(
 ) -> Size {
   require stale.size == newest.size
 
+  spec offset = missed.section_start(index)
+
+  proved require missed.is_valid() and index < missed.sections.size
+  proved require stale.size == missed.section_start(index + 1) - offset
+
   word_count = missed.sections[index].word_count(since)
   if word_count == 0 { return 0 }
 
   var ranges = List<Range>(), item_count = 0
   ranges.reserve(2 * word_count)
-  missed.each_range(index, since, range => {
+  var done = progress(0)
+  missed.each_range(index, since, edit done, range => {
     // `patch` only looks ahead, so its first ranges are fetched here.
     if ranges.size < prefetch_distance { prefetch_both(stale, newest, range, line_items) }
     ranges.push(range)

@@ -5,11 +5,13 @@
 // are the only two versions that anyone can ask for the changes since. So two sets of ranges are
 // all the history that's needed, however far behind the reader falls.
 
+part proofs/frame
+
 import parallel
-import ./changes { BlockShift, Changes, Range }
+import ./changes { BlockShift, Changes, Range, is_marked, section_bounds }
 import ./copier { Plan, Transfer, patch_section }
 import ./prefetch { ItemBytes, LineItems, prefetch_range }
-import ./section { Keep, Since }
+import ./section { Keep, Section, Since }
 
 // When the writer steps through the rows of a grid, this is how many rows ahead are fetched.
 const rows_ahead = 4
@@ -28,6 +30,7 @@ pub type Frame<T: Plain> {
   stride: Int = 0,
   line_items: LineItems,
 }
+  claim @changes.is_valid() and @changes.limit == @items.size
 
 // Returns version 0.
 pub fn Frame.new(take items: List<T>, shift: BlockShift, line_items: LineItems) -> Frame<T> {
@@ -104,6 +107,8 @@ fn Frame.since(self, version: Int) -> Since {
 
 // Turns a recycled copy into a draft of the version after `newest`.
 pub fn Frame.catch_up(edit self, newest: Frame<T>, item_bytes: ItemBytes) -> Transfer {
+  require newest.items.size == @items.size and newest.changes.shift == @changes.shift
+
   since = newest.since(@version)
   plan = Plan.new(newest.changes, since, @items.size, item_bytes)
 
@@ -111,35 +116,58 @@ pub fn Frame.catch_up(edit self, newest: Frame<T>, item_bytes: ItemBytes) -> Tra
   base_version = if since is :previous { newest.base_version } else { newest.version - 1 }
   keep = Keep { recent: base_version < @version, earlier: base_version == @base_version }
 
-  section_size = @changes.section_size()
-  edit items = @items[..]
-  edit sections = @changes.sections[..]
-  var item_count = 0
-  if plan.is_worth_sharing {
-    // The time goes on waiting for memory, and each core can only wait for so much at once.
-    var item_counts = List<Size>.filled(sections.size, 0)
-    parallel.each_index(sections.size, index => {
-      edit stale = items.chunk_up_to(index, section_size)
-      item_counts[index] = newest.send_section(index, edit stale, since, plan)
-      sections[index].follow(newest.changes.sections[index], keep)
-    })
-
-    item_count = item_counts.sum()
-  } else {
-    for index in 0..sections.size {
-      edit stale = items.chunk_up_to(index, section_size)
-      item_count += newest.send_section(index, edit stale, since, plan)
-      sections[index].follow(newest.changes.sections[index], keep)
-    }
-  }
-
+  spec before = @changes
+  item_count = newest.send_sections(edit @items, edit @changes.sections, since, plan, keep)
+  proof all_followed(@changes, before, newest.changes, keep)
   @base_version = base_version
   @version = newest.version + 1
   if plan.is_whole { :copied_whole } else { :patched(item_count) }
 }
 
+// Updates an older copy's items and marks, and returns how many items were copied.
+inline fn Frame.send_sections(
+  self,
+  edit items: [T],
+  edit sections: [Section],
+  since: Since,
+  plan: Plan,
+  keep: Keep,
+) -> Size {
+  proved require items.size == @items.size and sections.size == @changes.sections.size
+  claim have_followed(sections, old sections, @changes.sections, keep, sections.size)
+
+  section_size = @changes.section_size()
+  if plan.is_worth_sharing {
+    // The time goes on waiting for memory, and each core can only wait for so much at once.
+    var item_counts = List<Size>.filled(sections.size, 0)
+    parallel.each_index(sections.size, index => {
+      invariant have_followed(sections, old sections, @changes.sections, keep, index)
+
+      edit stale = items.chunk_up_to(index, section_size)
+      item_counts[index] = @send_section(index, edit stale, since, plan)
+      sections[index].follow(@changes.sections[index], keep)
+    })
+
+    return item_counts.sum()
+  }
+
+  var item_count = 0
+  for index in 0..sections.size {
+    invariant have_followed(sections, old sections, @changes.sections, keep, index)
+
+    edit stale = items.chunk_up_to(index, section_size)
+    item_count += @send_section(index, edit stale, since, plan)
+    sections[index].follow(@changes.sections[index], keep)
+  }
+
+  item_count
+}
+
 // Updates one section of an older copy's items, and returns how many were copied.
 inline fn Frame.send_section(self, index: Size, edit stale: [T], since: Since, plan: Plan) -> Size {
+  proved require index < @changes.sections.size
+
+  proof section_bounds(@changes, index)
   fresh = @items.chunk_up_to(index, @changes.section_size())
   if plan.is_whole {
     stale.copy_from(fresh)

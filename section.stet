@@ -3,11 +3,18 @@
 // Unlike a list of ranges, it has a fixed size, and never needs sorting or merging. A summary has a
 // bit for each word, so that a scan passes over 4,096 clean blocks at a time.
 
+part proofs/section
+
 // Which older version the changes are counted from. frame.stet explains the two.
 pub type Since = previous | base
 
 // Which of a section's marks are still needed when its copy of the state is recycled.
 pub data Keep { recent: Bool, earlier: Bool }
+
+// How far a scan has got. It's for the invariants of the scan's caller, and isn't compiled.
+pub type Progress = ProofOnly<Int>
+
+pub inline fn progress(at: Int) -> Progress { proof_only(at) }
 
 pub const section_blocks = section_words * 64
 pub const section_words = group_count * 64
@@ -31,10 +38,29 @@ pub spec fn Section.has(self, since: Since, block: Int) -> Bool {
   has_bit(@word(since, block / 64), block % 64)
 }
 
+pub spec fn Section.is_clean(self, since: Since, start: Int, end: Int) -> Bool {
+  every block in start..end { not @has(since, block) }
+}
+
+// Whether the blocks in `start..end` are marked, and those in `from..start` aren't.
+pub spec fn Section.is_next_run(self, since: Since, from: Int, start: Int, end: Int) -> Bool {
+  0 <= from <= start <= end <= section_blocks
+    and every block in from..end { @has(since, block) == (block >= start) }
+}
+
 // Whether a block has a mark of a kind that's to be kept.
 pub spec fn Section.keeps(self, keep: Keep, block: Int) -> Bool {
   is_earlier = 0 <= block < section_blocks and has_bit(@words[block / 64].earlier, block % 64)
   keep.recent and @has(:previous, block) or keep.earlier and is_earlier
+}
+
+// Whether it has no recent marks, and its others are `newest`'s recent ones and those kept from
+// before.
+pub spec fn Section.follows(self, before: Section, newest: Section, keep: Keep) -> Bool {
+  every block: Int {
+    not @has(:previous, block)
+      and @has(:base, block) == (newest.has(:previous, block) or before.keeps(keep, block))
+  }
 }
 
 // The marks of the 64 blocks from `at * 64` on.
@@ -53,10 +79,6 @@ inline fn Marks.since(self, since: Since) -> u64 {
 inline fn Marks.aged(self, keep: Keep) -> Marks {
   earlier = (if keep.recent { @recent } else { 0 }) | (if keep.earlier { @earlier } else { 0 })
   Marks { recent: 0, earlier }
-}
-
-spec fn Marks.followed(self, newest: Marks, keep: Keep) -> Marks {
-  Marks { recent: 0, earlier: @aged(keep).earlier | newest.recent }
 }
 
 pub fn Section.new() -> Section {
@@ -83,10 +105,7 @@ pub inline fn Section.mark(edit self, at: Size, bits: u64) {
 
 // Starts the version after `newest`'s, whose recent marks join those that are kept from this one.
 pub simd fn Section.follow(edit self, newest: Section, keep: Keep) {
-  claim every block: Int { not @has(:previous, block) }
-  claim every block: Int {
-    @has(:base, block) == (newest.has(:previous, block) or (old self).keeps(keep, block))
-  }
+  claim @follows(old self, newest, keep)
 
   for group in 0..group_count {
     invariant every at in 0..section_words {
@@ -134,11 +153,62 @@ pub simd fn Section.follow(edit self, newest: Section, keep: Keep) {
   }
 }
 
-// Calls `visit` with the index and the bits of each word that has a change, in order.
-pub inline fn Section.each_word(self, since: Since, visit: fn(Int, u64)) {
+// Calls `visit` with the index and the bits of each word that has a change, in order. `next_word`
+// is the word after the last one that was visited.
+pub inline fn Section.each_word(self, since: Since, edit next_word: Progress, visit: fn(Int, u64)) {
+  proved require next_word == 0
+
   for group in 0..group_count {
-    each_set_bit(@summary[group].since(since), group, at => visit(at, @words[at].since(since)))
+    invariant 0 <= next_word <= group * 64 and @is_clean(since, next_word * 64, group * 64 * 64)
+
+    var left = @summary[group].since(since)
+    while left != 0 {
+      invariant is_rest_of(@summary[group].since(since), left)
+      invariant 0 <= next_word <= group * 64 + left.trailing_zeros()
+      invariant @is_clean(since, next_word * 64, (group * 64 + left.trailing_zeros()) * 64)
+
+      at = group * 64 + left.trailing_zeros()
+      proof clearing_lowest_bit(@summary[group].since(since), left)
+      prove @word(since, at) != 0
+      visit(at, @words[at].since(since))
+      next_word = progress(at + 1)
+      left &= left - 1
+      prove every other in next_word..group * 64 + left.trailing_zeros() {
+        @word(since, other) == 0
+      }
+    }
   }
+}
+
+// Calls `visit` with the start and the end of each run of changed blocks, in order. Runs are split
+// at the edge of each word. `done` is where the last one ended.
+pub inline fn Section.each_run(self, since: Since, edit done: Progress, visit: fn(Int, Int)) {
+  proved require done == 0
+
+  var next_word = progress(0)
+  @each_word(since, edit next_word, (at, bits) => {
+    invariant 0 <= done <= next_word * 64 and @is_clean(since, done, next_word * 64)
+
+    var firsts = bits & ~(bits <<% 1), lasts = bits & ~(bits >> 1)
+    spec var rest = bits
+    while lasts != 0 {
+      invariant firsts == rest & ~(rest <<% 1) and lasts == rest & ~(rest >> 1)
+      invariant @is_unvisited(since, done, at, rest)
+
+      start = at * 64 + firsts.trailing_zeros()
+      end = at * 64 + lasts.trailing_zeros() + 1
+      proof visiting_lowest_run(self, since, done, at, rest, firsts, lasts)
+      visit(start, end)
+      done = progress(end)
+      firsts &= firsts - 1
+      lasts &= lasts - 1
+      spec rest = without_lowest_run(rest)
+    }
+
+    prove rest == 0
+  })
+
+  prove @is_clean(since, done, section_blocks)
 }
 
 // Returns how many words `each_word` would visit.
@@ -152,9 +222,7 @@ pub inline fn Section.word_count(self, since: Since) -> Size {
 inline fn each_set_bit(word: u64, group: Size, visit: fn(Int)) {
   var bits = word
   while bits != 0 {
-    invariant every k in 0..64 {
-      has_bit(bits, k) == (has_bit(word, k) and k >= bits.trailing_zeros())
-    }
+    invariant is_rest_of(word, bits)
 
     visit(group * 64 + bits.trailing_zeros())
     bits &= bits - 1

@@ -1,0 +1,61 @@
+part of changes
+
+// Whether `ranges` has exactly the changed positions that are below `end`.
+spec fn Changes.is_listed(self, since: Since, ranges: [Range], end: Int) -> Bool {
+  are_tidy(ranges, end) and every at: Int { covers(ranges, at) == (at < end and @has(since, at)) }
+}
+
+// Cutting the positions into chunks of `section_size` gives each section its own.
+pub proof fn section_bounds(changes: Changes, index: Int) {
+  require changes.is_valid() and 0 <= index < changes.sections.size
+
+  spec start = index * changes.section_size()
+
+  claim changes.section_start(index) == start and start == (index * section_blocks) << changes.shift
+  claim changes.section_start(index + 1) == min(start + changes.section_size(), changes.limit)
+  claim start < changes.limit
+
+  unfold changes.block_start(index * section_blocks)
+  unfold changes.block_start((index + 1) * section_blocks)
+}
+
+// A section's next run of blocks is its next range of positions.
+pub proof fn run_is_next_range(
+  changes: Changes,
+  index: Int,
+  since: Since,
+  from: Int,
+  first: Int,
+  end: Int,
+) {
+  require changes.is_valid() and 0 <= index < changes.sections.size
+  require changes.sections[index].is_next_run(since, from, first, end)
+
+  spec base = index * section_blocks
+  spec offset = changes.section_start(index)
+
+  claim changes.is_next_range(
+    since,
+    changes.block_start(base + from),
+    changes.block_start(base + first),
+    changes.block_start(base + end),
+  )
+  claim changes.block_start(base + end) == min(offset + (end << changes.shift), changes.limit)
+  claim changes.block_start(base + end) <= changes.section_start(index + 1)
+  claim if first < end {
+    offset + (first << changes.shift)
+      == changes.block_start(base + first)
+      < changes.block_start(base + end)
+  }
+
+  section_bounds(changes, index)
+  prove every block in base + from..base + end {
+    is_marked(changes.sections, since, block) == (block >= base + first)
+  }
+
+  prove if first < end { is_marked(changes.sections, :base, base + first) }
+  unfold changes.block_start(base + from)
+  unfold changes.block_start(base + first)
+  unfold changes.block_start(base + end)
+  unfold changes.block_start(base + section_blocks)
+}

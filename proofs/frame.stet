@@ -1,0 +1,31 @@
+part of frame
+
+// Whether the first `done` sections have followed `newest`'s, and the rest are as they were.
+spec fn have_followed(
+  now: [Section],
+  before: [Section],
+  newest: [Section],
+  keep: Keep,
+  done: Int,
+) -> Bool {
+  now.size == before.size == newest.size and every index in 0..now.size {
+    if index < done {
+      now[index].follows(before[index], newest[index], keep)
+    } else {
+      now[index] == before[index]
+    }
+  }
+}
+
+proof fn all_followed(now: Changes, before: Changes, newest: Changes, keep: Keep) {
+  require have_followed(now.sections, before.sections, newest.sections, keep, now.sections.size)
+  require before.is_valid() and newest.is_valid()
+  require now.limit == before.limit == newest.limit and now.shift == before.shift == newest.shift
+  claim now.is_valid()
+
+  prove every block: Int {
+    if is_marked(now.sections, :base, block) {
+      is_marked(before.sections, :base, block) or is_marked(newest.sections, :base, block)
+    }
+  }
+}

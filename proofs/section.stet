@@ -1,0 +1,78 @@
+part of section
+
+// What `follow` leaves in one word.
+spec fn Marks.followed(self, newest: Marks, keep: Keep) -> Marks {
+  Marks { recent: 0, earlier: @aged(keep).earlier | newest.recent }
+}
+
+// Whether `rest` is `word` without some of its lowest bits.
+spec fn is_rest_of(word: u64, rest: u64) -> Bool {
+  every k in 0..64 {
+    has_bit(rest, k) == (has_bit(word, k) and k >= rest.trailing_zeros())
+  }
+}
+
+proof fn clearing_lowest_bit(word: u64, rest: u64) {
+  require rest != 0 and is_rest_of(word, rest)
+  claim is_rest_of(word, rest & (rest - 1))
+  claim has_bit(word, rest.trailing_zeros())
+  claim rest.trailing_zeros() < (rest & (rest - 1)).trailing_zeros()
+  claim every k in 0..64 {
+    if rest.trailing_zeros() < k < (rest & (rest - 1)).trailing_zeros() { not has_bit(word, k) }
+  }
+}
+
+spec fn without_lowest_run(word: u64) -> u64 { word & ((word | (word -% 1)) +% 1) }
+
+// The lowest of a word's `firsts` and `lasts` are the two ends of its lowest run of ones.
+proof fn lowest_run(word: u64, firsts: u64, lasts: u64) {
+  require firsts == word & ~(word <<% 1) and lasts == word & ~(word >> 1) and lasts != 0
+
+  spec rest = without_lowest_run(word)
+
+  claim firsts != 0 and firsts.trailing_zeros() <= lasts.trailing_zeros() < 64
+  claim has_bit(word, firsts.trailing_zeros())
+  claim every k in 0..64 {
+    if k <= lasts.trailing_zeros() { has_bit(word, k) == (k >= firsts.trailing_zeros()) }
+  }
+
+  claim every k in 0..64 {
+    has_bit(rest, k) == (has_bit(word, k) and k > lasts.trailing_zeros())
+  }
+
+  claim firsts & (firsts - 1) == rest & ~(rest <<% 1), lasts & (lasts - 1) == rest & ~(rest >> 1)
+}
+
+// Whether the marks from block `done` to the end of word `at` are just the bits of `rest`.
+spec fn Section.is_unvisited(self, since: Since, done: Int, at: Int, rest: u64) -> Bool {
+  0 <= at < section_words
+    and 0 <= done <= at * 64 + 64
+    and @is_clean(since, done, at * 64)
+    and every k in 0..64 {
+      has_bit(rest, k) == (has_bit(@word(since, at), k) and at * 64 + k >= done)
+    }
+}
+
+proof fn visiting_lowest_run(
+  section: Section,
+  since: Since,
+  done: Int,
+  at: Int,
+  rest: u64,
+  firsts: u64,
+  lasts: u64,
+) {
+  require section.is_unvisited(since, done, at, rest)
+  require firsts == rest & ~(rest <<% 1) and lasts == rest & ~(rest >> 1) and lasts != 0
+
+  spec start = at * 64 + firsts.trailing_zeros()
+  spec end = at * 64 + lasts.trailing_zeros() + 1
+  spec next = without_lowest_run(rest)
+
+  claim start < end and section.is_next_run(since, done, start, end)
+  claim section.is_unvisited(since, end, at, next)
+  claim firsts != 0
+  claim firsts & (firsts - 1) == next & ~(next <<% 1), lasts & (lasts - 1) == next & ~(next >> 1)
+
+  lowest_run(rest, firsts, lasts)
+}
