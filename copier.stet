@@ -1,8 +1,8 @@
 // Brings a stale list up to date, by patching the ranges that it missed or by copying all of it.
 
-import ./changes { Changes, Extent, Range }
+import ./changes { Changes, Extent, Range, covers, run_is_next_range }
 import ./prefetch { ItemBytes, LineItems, prefetch_range }
-import ./section { Since, progress }
+import ./section { Since, progress, section_blocks }
 
 // `patched` holds the number of items that were copied.
 pub type Transfer = patched(Size) | copied_whole
@@ -52,19 +52,33 @@ pub simd fn patch_section<T: Plain>(
   proved require missed.is_valid() and index < missed.sections.size
   proved require stale.size == missed.section_start(index + 1) - offset
 
+  claim every at in 0..stale.size {
+    identical(stale[at], if missed.has(since, offset + at) { newest[at] } else { (old stale)[at] })
+  }
+
   word_count = missed.sections[index].word_count(since)
-  if word_count == 0 { return 0 }
+  if word_count == 0 {
+    proof run_is_next_range(missed, index, since, 0, section_blocks, section_blocks)
+    return 0
+  }
 
   var ranges = List<Range>(), item_count = 0
   ranges.reserve(2 * word_count)
   var done = progress(0)
   missed.each_range(index, since, edit done, range => {
+    invariant every at in 0..stale.size {
+      covers(ranges, at) == (at < done and missed.has(since, offset + at))
+    }
+
+    prove missed.is_next_range(since, offset + done, offset + range.start, offset + range.end)
+
     // `patch` only looks ahead, so its first ranges are fetched here.
     if ranges.size < prefetch_distance { prefetch_both(stale, newest, range, line_items) }
     ranges.push(range)
     item_count += range.end - range.start
   })
 
+  prove missed.is_next_range(since, offset + done, offset + stale.size, offset + stale.size)
   patch(edit stale, newest, ranges, line_items)
   item_count
 }

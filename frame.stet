@@ -109,6 +109,12 @@ fn Frame.since(self, version: Int) -> Since {
 pub fn Frame.catch_up(edit self, newest: Frame<T>, item_bytes: ItemBytes) -> Transfer {
   require newest.items.size == @items.size and newest.changes.shift == @changes.shift
 
+  // A full copy takes every item. A patch takes those in the missed blocks, and no others.
+  claim every at in 0..@items.size {
+    is_sent = result is :copied_whole or newest.changes.has(newest.since(old @version), at)
+    identical(@items[at], if is_sent { newest.items[at] } else { (old @items)[at] })
+  }
+
   since = newest.since(@version)
   plan = Plan.new(newest.changes, since, @items.size, item_bytes)
 
@@ -135,6 +141,7 @@ inline fn Frame.send_sections(
 ) -> Size {
   proved require items.size == @items.size and sections.size == @changes.sections.size
   claim have_followed(sections, old sections, @changes.sections, keep, sections.size)
+  claim @has_sent(items, old items, since, plan, items.size)
 
   section_size = @changes.section_size()
   if plan.is_worth_sharing {
@@ -142,7 +149,9 @@ inline fn Frame.send_sections(
     var item_counts = List<Size>.filled(sections.size, 0)
     parallel.each_index(sections.size, index => {
       invariant have_followed(sections, old sections, @changes.sections, keep, index)
+      invariant @has_sent(items, old items, since, plan, @changes.section_start(index))
 
+      proof section_bounds(@changes, index)
       edit stale = items.chunk_up_to(index, section_size)
       item_counts[index] = @send_section(index, edit stale, since, plan)
       sections[index].follow(@changes.sections[index], keep)
@@ -154,7 +163,9 @@ inline fn Frame.send_sections(
   var item_count = 0
   for index in 0..sections.size {
     invariant have_followed(sections, old sections, @changes.sections, keep, index)
+    invariant @has_sent(items, old items, since, plan, @changes.section_start(index))
 
+    proof section_bounds(@changes, index)
     edit stale = items.chunk_up_to(index, section_size)
     item_count += @send_section(index, edit stale, since, plan)
     sections[index].follow(@changes.sections[index], keep)
@@ -165,7 +176,16 @@ inline fn Frame.send_sections(
 
 // Updates one section of an older copy's items, and returns how many were copied.
 inline fn Frame.send_section(self, index: Size, edit stale: [T], since: Since, plan: Plan) -> Size {
+  spec offset = @changes.section_start(index)
+
   proved require index < @changes.sections.size
+  proved require stale.size == @changes.section_start(index + 1) - offset
+  claim every at in 0..stale.size {
+    identical(
+      stale[at],
+      if @sends(since, plan, offset + at) { @items[offset + at] } else { (old stale)[at] },
+    )
+  }
 
   proof section_bounds(@changes, index)
   fresh = @items.chunk_up_to(index, @changes.section_size())

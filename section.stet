@@ -213,8 +213,15 @@ pub inline fn Section.each_run(self, since: Since, edit done: Progress, visit: f
 
 // Returns how many words `each_word` would visit.
 pub inline fn Section.word_count(self, since: Since) -> Size {
+  claim if result == 0 { @is_clean(since, 0, section_blocks) }
+
   var count = 0
-  for marks in @summary { count += marks.since(since).count_ones() }
+  for group, marks in @summary {
+    invariant count >= 0 and if count == 0 { @is_clean(since, 0, group * 64 * 64) }
+
+    count += marks.since(since).count_ones()
+  }
+
   count
 }
 

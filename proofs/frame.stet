@@ -29,3 +29,14 @@ proof fn all_followed(now: Changes, before: Changes, newest: Changes, keep: Keep
     }
   }
 }
+
+spec fn Frame.sends(self, since: Since, plan: Plan, at: Int) -> Bool {
+  plan.is_whole or @changes.has(since, at)
+}
+
+// Whether an older copy has been sent what the plan says below `done`, and nothing else.
+spec fn Frame.has_sent(self, now: [T], before: [T], since: Since, plan: Plan, done: Int) -> Bool {
+  now.size == before.size == @items.size and every at in 0..now.size {
+    identical(now[at], if at < done and @sends(since, plan, at) { @items[at] } else { before[at] })
+  }
+}
