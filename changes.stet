@@ -1,8 +1,10 @@
 // Remembers which parts of a long list have changed, in blocks of items.
 
-part proofs/changes
+part proofs/changes, proofs/extent
 
-import ./section { Progress, Section, Since, progress, section_blocks, section_words }
+import ./section {
+  Progress, Section, Since, counts_ones, ones_below, progress, section_blocks, section_words,
+}
 
 // The positions from `start` up to, but not including, `end`.
 pub data Range { start: Size, end: Size }
@@ -40,6 +42,16 @@ pub spec fn Changes.is_valid(self) -> Bool {
 // Whether a position is in a block that's marked as changed.
 pub spec fn Changes.has(self, since: Since, at: Int) -> Bool {
   0 <= at < @limit and is_marked(@sections, since, at >> @shift)
+}
+
+// How many of the positions in `start..end` have changed.
+pub spec fn Changes.position_count(self, since: Since, start: Int, end: Int) -> Int {
+  range_list(start, end).count(at => @has(since, at))
+}
+
+// How many stretches of changed positions begin in `start..end`.
+pub spec fn Changes.range_count(self, since: Since, start: Int, end: Int) -> Int {
+  range_list(start, end).count(at => @has(since, at) and not @has(since, at - 1))
 }
 
 pub spec fn is_marked(sections: [Section], since: Since, block: Int) -> Bool {
@@ -162,23 +174,50 @@ inline fn Changes.mark(edit self, word: Size, bits: u64) {
 
 // Returns numbers that are no less than those of `extent`, from the summaries alone.
 pub simd fn Changes.extent_bound(self, since: Since) -> Extent {
+  proved require @is_valid()
+  claim result.ranges >= @range_count(since, 0, @limit)
+  claim @position_count(since, 0, @limit) <= result.positions <= @limit
+
   var words = 0
-  for section in @sections { words += section.word_count(since) }
+  for index, section in @sections {
+    invariant @runs_below(since, index * section_blocks) <= words * 32
+    invariant @blocks_below(since, index * section_blocks) <= words * 64
+
+    proof words_bound_blocks(self, since, index, section_words)
+    words += section.word_count(since)
+  }
+
+  proof blocks_bound_extent(self, since, words * 64)
   Extent { ranges: words * 32, positions: min(min(words * 64, @block_count()) << @shift, @limit) }
 }
 
 // Returns how many ranges have changed and how many positions they hold, without listing them.
 pub simd fn Changes.extent(self, since: Since) -> Extent {
+  proved require @is_valid()
+  claim result.ranges == @range_count(since, 0, @limit)
+  claim result.positions == @position_count(since, 0, @limit)
+
   var ranges = 0, blocks = 0, end_block = -1
   for index, section in @sections {
+    invariant @is_tally(since, index * section_blocks, ranges, blocks, end_block)
+
     var next_word = progress(0)
     section.each_word(since, edit next_word, (at, bits) => {
+      invariant next_word >= 0
+        and @is_tally(since, index * section_blocks + next_word * 64, ranges, blocks, end_block)
+
       first_block = index * section_blocks + at * 64
+      proof tally_skips(self, since, index, next_word, at, ranges, blocks, end_block)
+      proof tally_adds(self, since, index, at, ranges, blocks, end_block)
       ranges += (bits & ~((bits <<% 1) | u64(end_block == first_block))).count_ones()
       blocks += bits.count_ones()
       end_block = first_block + bits.bit_width()
     })
+
+    proof tally_skips(self, since, index, next_word, section_words, ranges, blocks, end_block)
   }
+
+  proof tally_gives_extent(self, since, ranges, blocks, end_block)
 
   // The last block may be short, and has been counted as a whole one.
   Extent { ranges, positions: (blocks << @shift) - max((max(end_block, 0) << @shift) - @limit, 0) }

@@ -23,6 +23,8 @@ pub data Plan { is_whole: Bool, is_worth_sharing: Bool }
 
 // Decides how to update a list of `size` items that lacks these changes.
 pub fn Plan.new(missed: Changes, since: Since, size: Size, item_bytes: ItemBytes) -> Plan {
+  proved require missed.is_valid() and size == missed.limit
+
   // The bound settles most cases, and is much quicker to find than the extent.
   bound = missed.extent_bound(since)
   is_whole = is_full_copy_cheaper(bound, size, item_bytes)

@@ -68,6 +68,15 @@ pub spec fn Section.word(self, since: Since, at: Int) -> u64 {
   if 0 <= at < section_words { @words[at].since(since) } else { 0 }
 }
 
+// How many of the words below `end` have a mark.
+pub spec fn Section.words_below(self, since: Since, end: Int) -> Int {
+  if end <= 0 {
+    0
+  } else {
+    @words_below(since, end - 1) + Int(@word(since, end - 1) != 0)
+  }
+}
+
 inline fn Marks.since(self, since: Since) -> u64 {
   match since {
     :previous => @recent
@@ -213,12 +222,16 @@ pub inline fn Section.each_run(self, since: Since, edit done: Progress, visit: f
 
 // Returns how many words `each_word` would visit.
 pub inline fn Section.word_count(self, since: Since) -> Size {
+  claim result == @words_below(since, section_words)
   claim if result == 0 { @is_clean(since, 0, section_blocks) }
 
   var count = 0
   for group, marks in @summary {
+    invariant count == @words_below(since, group * 64)
     invariant count >= 0 and if count == 0 { @is_clean(since, 0, group * 64 * 64) }
 
+    proof summary_counts_words(self, since, group, 64)
+    proof counts_ones(marks.since(since))
     count += marks.since(since).count_ones()
   }
 
