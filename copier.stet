@@ -1,6 +1,6 @@
 // Brings a stale list up to date, by patching the ranges that it missed or by copying all of it.
 
-import ./changes { Changes, Extent, Range, covers, run_is_next_range }
+import ./changes { Changes, Extent, Range, covers, next_range_counts, run_is_next_range }
 import ./prefetch { ItemBytes, LineItems, prefetch_range }
 import ./section { Since, progress, section_blocks }
 
@@ -21,9 +21,16 @@ const min_shared_bytes = 2 << 20
 
 pub data Plan { is_whole: Bool, is_worth_sharing: Bool }
 
+// The cost rule: whether a patch would take at least as long as copying the whole list.
+pub spec fn costs_a_full_copy(missed: Changes, since: Since, item_bytes: ItemBytes) -> Bool {
+  missed_bytes = missed.position_count(since, 0, missed.limit) * item_bytes
+  missed_bytes + missed.range_count(since, 0, missed.limit) * 128 >= missed.limit * item_bytes
+}
+
 // Decides how to update a list of `size` items that lacks these changes.
 pub fn Plan.new(missed: Changes, since: Since, size: Size, item_bytes: ItemBytes) -> Plan {
   proved require missed.is_valid() and size == missed.limit
+  claim result.is_whole == costs_a_full_copy(missed, since, item_bytes)
 
   // The bound settles most cases, and is much quicker to find than the extent.
   bound = missed.extent_bound(since)
@@ -54,6 +61,7 @@ pub simd fn patch_section<T: Plain>(
   proved require missed.is_valid() and index < missed.sections.size
   proved require stale.size == missed.section_start(index + 1) - offset
 
+  claim result == missed.position_count(since, offset, offset + stale.size)
   claim every at in 0..stale.size {
     identical(stale[at], if missed.has(since, offset + at) { newest[at] } else { (old stale)[at] })
   }
@@ -68,11 +76,20 @@ pub simd fn patch_section<T: Plain>(
   ranges.reserve(2 * word_count)
   var done = progress(0)
   missed.each_range(index, since, edit done, range => {
+    invariant item_count == missed.position_count(since, offset, offset + done)
     invariant every at in 0..stale.size {
       covers(ranges, at) == (at < done and missed.has(since, offset + at))
     }
 
     prove missed.is_next_range(since, offset + done, offset + range.start, offset + range.end)
+    proof next_range_counts(
+      missed,
+      since,
+      offset,
+      offset + done,
+      offset + range.start,
+      offset + range.end,
+    )
 
     // `patch` only looks ahead, so its first ranges are fetched here.
     if ranges.size < prefetch_distance { prefetch_both(stale, newest, range, line_items) }
@@ -81,6 +98,14 @@ pub simd fn patch_section<T: Plain>(
   })
 
   prove missed.is_next_range(since, offset + done, offset + stale.size, offset + stale.size)
+  proof next_range_counts(
+    missed,
+    since,
+    offset,
+    offset + done,
+    offset + stale.size,
+    offset + stale.size,
+  )
   patch(edit stale, newest, ranges, line_items)
   item_count
 }

@@ -9,7 +9,7 @@ part proofs/frame
 
 import parallel
 import ./changes { BlockShift, Changes, Range, is_marked, section_bounds }
-import ./copier { Plan, Transfer, patch_section }
+import ./copier { Plan, Transfer, costs_a_full_copy, patch_section }
 import ./prefetch { ItemBytes, LineItems, prefetch_range }
 import ./section { Keep, Section, Since }
 
@@ -109,9 +109,16 @@ fn Frame.since(self, version: Int) -> Since {
 pub fn Frame.catch_up(edit self, newest: Frame<T>, item_bytes: ItemBytes) -> Transfer {
   require newest.items.size == @items.size and newest.changes.shift == @changes.shift
 
+  spec missed = newest.since(old @version)
+
+  claim (result is :copied_whole) == costs_a_full_copy(newest.changes, missed, item_bytes)
+  claim if result is :patched(count) {
+    count == newest.changes.position_count(missed, 0, @items.size)
+  }
+
   // A full copy takes every item. A patch takes those in the missed blocks, and no others.
   claim every at in 0..@items.size {
-    is_sent = result is :copied_whole or newest.changes.has(newest.since(old @version), at)
+    is_sent = result is :copied_whole or newest.changes.has(missed, at)
     identical(@items[at], if is_sent { newest.items[at] } else { (old @items)[at] })
   }
 
@@ -142,6 +149,7 @@ inline fn Frame.send_sections(
   proved require items.size == @items.size and sections.size == @changes.sections.size
   claim have_followed(sections, old sections, @changes.sections, keep, sections.size)
   claim @has_sent(items, old items, since, plan, items.size)
+  claim plan.is_whole or result == @changes.position_count(since, 0, items.size)
 
   section_size = @changes.section_size()
   if plan.is_worth_sharing {
@@ -149,6 +157,9 @@ inline fn Frame.send_sections(
     var item_counts = List<Size>.filled(sections.size, 0)
     parallel.each_index(sections.size, index => {
       invariant have_followed(sections, old sections, @changes.sections, keep, index)
+      invariant plan.is_whole
+        or item_counts[..index].sum()
+          == @changes.position_count(since, 0, @changes.section_start(index))
       invariant @has_sent(items, old items, since, plan, @changes.section_start(index))
 
       proof section_bounds(@changes, index)
@@ -163,6 +174,8 @@ inline fn Frame.send_sections(
   var item_count = 0
   for index in 0..sections.size {
     invariant have_followed(sections, old sections, @changes.sections, keep, index)
+    invariant plan.is_whole
+      or item_count == @changes.position_count(since, 0, @changes.section_start(index))
     invariant @has_sent(items, old items, since, plan, @changes.section_start(index))
 
     proof section_bounds(@changes, index)
@@ -180,6 +193,7 @@ inline fn Frame.send_section(self, index: Size, edit stale: [T], since: Since, p
 
   proved require index < @changes.sections.size
   proved require stale.size == @changes.section_start(index + 1) - offset
+  claim plan.is_whole or result == @changes.position_count(since, offset, offset + stale.size)
   claim every at in 0..stale.size {
     identical(
       stale[at],

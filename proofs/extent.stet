@@ -138,7 +138,7 @@ proof fn word_counts(changes: Changes, since: Since, first: Int, bits: u64, star
 }
 
 // Counting on through positions that have all changed, or none of which has.
-pub proof fn stretch_counts(
+proof fn stretch_counts(
   changes: Changes,
   since: Since,
   from: Int,
@@ -157,6 +157,22 @@ pub proof fn stretch_counts(
   if start < end {
     stretch_counts(changes, since, from, start, end - 1, is_changed)
   }
+}
+
+pub proof fn next_range_counts(
+  changes: Changes,
+  since: Since,
+  origin: Int,
+  from: Int,
+  start: Int,
+  end: Int,
+) {
+  require origin <= from and changes.is_next_range(since, from, start, end)
+  claim changes.position_count(since, origin, end)
+    == changes.position_count(since, origin, from) + end - start
+
+  stretch_counts(changes, since, origin, from, start, false)
+  stretch_counts(changes, since, origin, start, end, true)
 }
 
 // Every block below `end` is whole, except perhaps the last one.
