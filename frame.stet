@@ -8,7 +8,7 @@
 part proofs/frame
 
 import parallel
-import ./changes { BlockShift, Changes, Range, is_marked, section_bounds }
+import ./changes { BlockShift, Changes, Range, is_marked, section_bounds, touches }
 import ./copier { Plan, Transfer, costs_a_full_copy, patch_section }
 import ./prefetch { ItemBytes, LineItems, prefetch_range }
 import ./section { Keep, Section, Since }
@@ -31,6 +31,28 @@ pub type Frame<T: Plain> {
   line_items: LineItems,
 }
   claim @changes.is_valid() and @changes.limit == @items.size
+  claim @run_start <= @run_end <= @items.size
+
+// Whether the frame has a record that a block was written, in its marks or in its pending run.
+pub spec fn Frame.records(self, since: Since, block: Int) -> Bool {
+  is_marked(@changes.sections, since, block) or touches(@run_start, @run_end, @changes.shift, block)
+}
+
+// Whether all that it records is in its marks, which is where the other copies look.
+pub spec fn Frame.is_finished(self) -> Bool { @run_start == @run_end }
+
+// Whether it records just what `before` does, and the blocks that have a position in `start..end`.
+pub spec fn Frame.extends(self, before: Frame<T>, start: Int, end: Int) -> Bool {
+  @version == before.version
+    and @base_version == before.base_version
+    and @changes.shift == before.changes.shift
+    and every since: Since {
+      every block: Int {
+        @records(since, block)
+          == (before.records(since, block) or touches(start, end, @changes.shift, block))
+      }
+    }
+}
 
 // Returns version 0.
 pub fn Frame.new(take items: List<T>, shift: BlockShift, line_items: LineItems) -> Frame<T> {
@@ -53,14 +75,25 @@ pub fn Frame.first_draft(
 pub inline fn Frame.range_to_edit(edit self, start: Size, end: Size) -> edit [T] {
   require start <= end <= @items.size
 
+  @record(start, end)
+  @items[start..end]
+}
+
+inline fn Frame.record(edit self, start: Size, end: Size) {
+  proved require start <= end <= @items.size
+  claim @extends(old self, start, end) and identical(@items, old @items)
+
   if start != @run_end { @start_run(start) }
   @run_end = end
-  @items[start..end]
 }
 
 // Records the current run, and begins another. It's inline because a call makes the caller's loop
 // save its registers, and those stores crowd scattered writes out of the processor's queue.
 inline fn Frame.start_run(edit self, start: Size) {
+  proved require start <= @items.size
+  claim @extends(old self, 0, 0) and identical(@items, old @items)
+  claim @run_start == start and @run_end == start
+
   // The write comes at once, but without this, scattered writes wait for memory one after another,
   // and take three times as long.
   @items.prefetch(start)
@@ -72,7 +105,7 @@ inline fn Frame.start_run(edit self, start: Size) {
     @end_row(start - @run_start)
   }
 
-  @run_start = start
+  (@run_start, @run_end) = (start, start)
 }
 
 // Records a run of several items. Runs that are evenly spaced are probably the rows of a grid, and
@@ -90,6 +123,8 @@ inline fn Frame.end_row(edit self, stride: Int) {
 
 // Makes a draft ready to be published.
 pub fn Frame.finish(edit self) {
+  claim @extends(old self, 0, 0) and identical(@items, old @items) and @is_finished()
+
   @changes.add(@run_start, @run_end)
   (@run_start, @run_end) = (0, 0)
 }

@@ -129,6 +129,8 @@ pub inline fn Writer.range_to_edit(edit self, start: Size, end: Size) -> edit [T
 pub inline fn Writer.set(edit self, at: Int, item: T) {
   require 0 <= at < @items().size
 
+  claim identical(@items(), (old self).items().with_item_at(at, item))
+  claim @draft.extends(old @draft, at, at + 1)
   claim never allocates
 
   @range_to_edit(at, at + 1)[0] = item
@@ -137,6 +139,11 @@ pub inline fn Writer.set(edit self, at: Int, item: T) {
 // Overwrites the items from `start` on.
 pub inline fn Writer.write(edit self, start: Size, items: [T]) {
   require start + items.size <= @items().size
+
+  spec before = (old self).items()
+
+  claim identical(@items(), before[..start] + items + before[start + items.size..])
+  claim @draft.extends(old @draft, start, start + items.size)
 
   // Callers may rely on this, so even a huge write isn't shared with other cores.
   claim never allocates
