@@ -8,7 +8,9 @@
 part proofs/frame
 
 import parallel
-import ./changes { BlockShift, Changes, Range, is_marked, section_bounds, touches }
+import ./changes {
+  BlockShift, Changes, Range, are_tidy, covers, is_marked, section_bounds, touches,
+}
 import ./copier { Plan, Transfer, costs_a_full_copy, patch_section }
 import ./prefetch { ItemBytes, LineItems, prefetch_range }
 import ./section { Keep, Section, Since }
@@ -20,8 +22,8 @@ pub type Frame<T: Plain> {
   pub readonly items: List<T>,
   // In the writer's draft, this is the version that it will be published as.
   pub readonly version: Int,
-  base_version: Int,
-  changes: Changes,
+  pub readonly base_version: Int,
+  pub readonly changes: Changes,
   // The latest writes, each of which began where the one before it ended. They only go into
   // `changes` when the run ends, so a loop over neighbors costs one comparison for each.
   run_start: Size = 0,
@@ -36,6 +38,11 @@ pub type Frame<T: Plain> {
 // Whether the frame has a record that a block was written, in its marks or in its pending run.
 pub spec fn Frame.records(self, since: Since, block: Int) -> Bool {
   is_marked(@changes.sections, since, block) or touches(@run_start, @run_end, @changes.shift, block)
+}
+
+// Whether it records a write to a block since one of the two versions that it remembers.
+pub spec fn Frame.records_after(self, version: Int, block: Int) -> Bool {
+  version < @version and @records(if version == @base_version { :base } else { :previous }, block)
 }
 
 // Whether all that it records is in its marks, which is where the other copies look.
@@ -56,6 +63,12 @@ pub spec fn Frame.extends(self, before: Frame<T>, start: Int, end: Int) -> Bool 
 
 // Returns version 0.
 pub fn Frame.new(take items: List<T>, shift: BlockShift, line_items: LineItems) -> Frame<T> {
+  claim identical(result.items, items) and result.changes.shift == shift
+  claim result.version == 0 and result.base_version == 0 and result.is_finished()
+  claim every since: Since {
+    every block: Int { not result.records(since, block) }
+  }
+
   changes = Changes.new(items.size, shift)
   Frame { items, version: 0, base_version: 0, changes, line_items }
 }
@@ -131,6 +144,9 @@ pub fn Frame.finish(edit self) {
 
 // Lists what has changed between one of the other two copies and this finished frame.
 pub fn Frame.list_changes_since(self, version: Int, edit ranges: List<Range>) {
+  claim are_tidy(ranges, @items.size)
+  claim every at: Int { covers(ranges, at) == @changes.has(@since(version), at) }
+
   @changes.list_into(@since(version), edit ranges)
 }
 
@@ -145,6 +161,19 @@ pub fn Frame.catch_up(edit self, newest: Frame<T>, item_bytes: ItemBytes) -> Tra
   require newest.items.size == @items.size and newest.changes.shift == @changes.shift
 
   spec missed = newest.since(old @version)
+
+  claim @version == newest.version + 1 and @items.size == newest.items.size
+  claim @base_version == if missed is :previous { newest.base_version } else { newest.version - 1 }
+  claim @changes.shift == newest.changes.shift
+
+  // What has changed since the new base is what `newest` changed, and what this copy knew of.
+  claim if newest.is_finished() and (old self).is_finished() {
+    every block: Int {
+      not @records(:previous, block)
+        and @records(:base, block)
+          == (newest.records(:previous, block) or (old self).records_after(@base_version, block))
+    }
+  }
 
   claim (result is :copied_whole) == costs_a_full_copy(newest.changes, missed, item_bytes)
   claim if result is :patched(count) {
@@ -162,7 +191,8 @@ pub fn Frame.catch_up(edit self, newest: Frame<T>, item_bytes: ItemBytes) -> Tra
 
   // The new base is the third copy, which is neither this one nor `newest`.
   base_version = if since is :previous { newest.base_version } else { newest.version - 1 }
-  keep = Keep { recent: base_version < @version, earlier: base_version == @base_version }
+  is_older = base_version < @version
+  keep = Keep { recent: is_older, earlier: is_older and base_version == @base_version }
 
   spec before = @changes
   item_count = newest.send_sections(edit @items, edit @changes.sections, since, plan, keep)

@@ -19,9 +19,17 @@ spec fn have_followed(
 
 proof fn all_followed(now: Changes, before: Changes, newest: Changes, keep: Keep) {
   require have_followed(now.sections, before.sections, newest.sections, keep, now.sections.size)
+  require keep.recent or not keep.earlier
   require before.is_valid() and newest.is_valid()
   require now.limit == before.limit == newest.limit and now.shift == before.shift == newest.shift
   claim now.is_valid()
+  claim every block: Int {
+    is_kept = keep.recent
+      and is_marked(before.sections, if keep.earlier { :base } else { :previous }, block)
+    not is_marked(now.sections, :previous, block)
+      and is_marked(now.sections, :base, block)
+        == (is_marked(newest.sections, :previous, block) or is_kept)
+  }
 
   prove every block: Int {
     if is_marked(now.sections, :base, block) {
