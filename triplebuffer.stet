@@ -16,6 +16,8 @@
 
 pub module
 
+part proofs/triplebuffer
+
 import parallel
 import ./changes
 import ./copier

@@ -1,0 +1,122 @@
+part of proved
+
+// What stays true from each call to the next.
+spec fn Session.is_in_step(self) -> Bool {
+  spare = @host.buffer.frame()
+  @host.buffer.serves(@writer, @reader)
+    and @writer.frame().version == @published.size
+    and is_version(spare, @published)
+    and is_version(@reader.frame(), @published)
+    and are_in_step(@writer.frame(), spare, @reader.frame(), @writes)
+}
+
+// Of the two finished copies, one has the version before the draft, and the other has its base.
+// Each copy knows what it would have to tell an older one.
+spec fn are_in_step(draft: Frame<u8>, spare: Frame<u8>, held: Frame<u8>, writes: [Write]) -> Bool {
+  opaque
+
+  (every write in writes { write.version <= draft.version })
+    and max(spare.version, held.version) == draft.version - 1
+    and min(spare.version, held.version) == draft.base_version
+    and matches(draft, writes)
+    and matches(spare, writes)
+    and matches(held, writes)
+    and differ_by(spare, draft, writes)
+    and differ_by(held, draft, writes)
+    and if held.version < spare.version {
+      differ_by(held, spare, writes)
+        and (held.version == spare.version - 1 or held.version == spare.base_version)
+    }
+}
+
+spec fn is_version(frame: Frame<u8>, published: [List<u8>]) -> Bool {
+  frame.is_finished()
+    and 0 <= frame.version < published.size
+    and frame.items == published[frame.version]
+}
+
+// Whether a frame records exactly the blocks that were written since the two versions it remembers.
+spec fn matches(frame: Frame<u8>, writes: [Write]) -> Bool {
+  shift = frame.changes.shift
+  every block: Int {
+    frame.records(:previous, block)
+        == has_write(writes, frame.version - 1, frame.version, shift, block)
+      and frame.records(:base, block)
+        == has_write(writes, frame.base_version, frame.version, shift, block)
+  }
+}
+
+// Whether two frames differ only in the blocks that were written between their versions.
+spec fn differ_by(older: Frame<u8>, newer: Frame<u8>, writes: [Write]) -> Bool {
+  shift = newer.changes.shift
+  older.items.size == newer.items.size
+    and older.changes.shift == shift
+    and every at in 0..newer.items.size {
+      older.items[at] == newer.items[at]
+        or has_write(writes, older.version, newer.version, shift, at >> shift)
+    }
+}
+
+// A write keeps the copies in step, if it's recorded and changes nothing outside `start..end`.
+proof fn write_keeps_step(before: Session, draft: Frame<u8>, start: Int, end: Int) {
+  spec was = before.writer.frame()
+  spec writes = with_write(before.writes, was.version, start, end)
+
+  require draft.extends(was, start, end) and draft.items.size == was.items.size
+  require every at in 0..was.items.size { start <= at < end or draft.items[at] == was.items[at] }
+
+  claim are_in_step(draft, before.host.buffer.frame(), before.reader.frame(), writes)
+
+  unfold are_in_step(was, before.host.buffer.frame(), before.reader.frame(), before.writes)
+  unfold are_in_step(draft, before.host.buffer.frame(), before.reader.frame(), writes)
+  prove every at in 0..was.items.size {
+    if start <= at < end {
+      touches(start, end, was.changes.shift, at >> was.changes.shift)
+    }
+  }
+}
+
+// A finished frame's marks say what one of the other two copies lacks, and it lacks nothing else.
+proof fn marks_are_missed(newest: Frame<u8>, older: Frame<u8>, writes: [Write]) {
+  spec since = if older.version == newest.version - 1 { Since.previous } else { Since.base }
+  spec shift = newest.changes.shift
+
+  require newest.is_finished() and matches(newest, writes) and differ_by(older, newest, writes)
+  require older.version == newest.version - 1 or older.version == newest.base_version
+
+  claim every at in 0..newest.items.size {
+    newest.changes.has(since, at)
+      == has_write(writes, older.version, newest.version, shift, at >> shift)
+  }
+
+  claim every at in 0..newest.items.size {
+    older.items[at] == newest.items[at] or newest.changes.has(since, at)
+  }
+}
+
+proof fn publish_keeps_step(before: Session, newest: Frame<u8>, draft: Frame<u8>) {
+  spec was = before.writer.frame()
+  spec spare = before.host.buffer.frame()
+  spec held = before.reader.frame()
+
+  require newest.extends(was, 0, 0) and newest.is_finished() and newest.items == was.items
+  require draft.items == was.items and draft.changes.shift == was.changes.shift
+  require draft.version == was.version + 1 and draft.base_version == held.version
+  require every block: Int {
+    not draft.records(:previous, block)
+      and draft.records(:base, block)
+        == (newest.records(:previous, block) or spare.records_after(held.version, block))
+  }
+
+  claim are_in_step(draft, newest, held, before.writes)
+
+  unfold are_in_step(was, spare, held, before.writes)
+  prove matches(newest, before.writes)
+  prove every block: Int {
+    spare.records_after(held.version, block)
+      == has_write(before.writes, held.version, was.version - 1, was.changes.shift, block)
+  }
+
+  prove matches(draft, before.writes)
+  unfold are_in_step(draft, newest, held, before.writes)
+}

@@ -1,0 +1,15 @@
+part of triplebuffer
+
+// These let proved.stet speak of private fields.
+
+internal spec fn TripleBuffer.frame(self) -> Frame<T> { @spare.value }
+
+internal spec fn Writer.frame(self) -> Frame<T> { @draft }
+
+internal spec fn Reader.frame(self) -> Frame<T> { @frame.value }
+
+internal spec fn Reader.has_refreshed(self) -> Bool { @has_looked }
+
+internal spec fn TripleBuffer.serves(self, writer: Writer<T>, reader: Reader<T>) -> Bool {
+  writer.buffer_id == @id and reader.buffer_id == @id
+}

@@ -1,0 +1,164 @@
+// Proves the package's promises, for a writer and a reader that make their calls in any order.
+// This file is only here for its proofs, and the package's users can't import it.
+//
+// A Session makes the real calls, and keeps a plain history beside them. Its port has no lock, so
+// each call runs whole. That stands for two threads, since `publish` and `refresh` each use the
+// port just once, and all else that they touch is their own or frozen.
+
+part proofs/proved
+
+import ./changes { BlockShift, are_tidy, covers, touches }
+import ./frame { Frame }
+import ./section { Since }
+import ./triplebuffer { BlockSize, ItemBytes, Reader, Transfer, TripleBuffer, Writer }
+
+// A write of the positions in `start..end`, which is or will be part of a version.
+pub spec data Write { version: Int, start: Int, end: Int }
+
+pub type Session {
+  host: Host,
+  writer: Writer<u8>,
+  reader: Reader<u8>,
+  // What the writer's state was at each `publish`, after the initial state.
+  published: ProofOnly<List<List<u8>>>,
+  writes: ProofOnly<List<Write>>,
+}
+  claim @is_in_step()
+  claim every method { @shift() == (old self).shift() }
+  // Rule 1: the reader always shows one published version, byte for byte.
+  claim 0 <= @reader.version() < @published.size
+    and @reader.items() == @published[@reader.version()]
+
+// Whether a version after `seen`, up to `latest`, wrote to the block that a position is in.
+spec fn Session.was_written(self, seen: Int, latest: Int, at: Int) -> Bool {
+  0 <= at < @writer.items().size and has_write(@writes, seen, latest, @shift(), at >> @shift())
+}
+
+spec fn has_write(writes: [Write], seen: Int, latest: Int, shift: BlockShift, block: Int) -> Bool {
+  any write in writes {
+    seen < write.version <= latest and touches(write.start, write.end, shift, block)
+  }
+}
+
+spec fn with_write(writes: [Write], version: Int, start: Int, end: Int) -> [Write] {
+  writes + [Write { version, start, end }]
+}
+
+// A block has `1 << shift` items.
+spec fn Session.shift(self) -> BlockShift { @writer.frame().changes.shift }
+
+pub fn Session.new(initial: [u8], item_bytes: ItemBytes, block_size: BlockSize?) -> Session {
+  claim succeeds and result.published == [initial] and result.writes.is_empty()
+  claim succeeds and result.writer.items() == initial and not result.reader.has_refreshed()
+  claim succeeds and if block_size is some(size) { 1 << result.shift() == size }
+
+  var host = Host { buffer: TripleBuffer.new(initial, item_bytes, block_size) }
+  (writer, reader) = with World = edit host { (Writer.open(World), Reader.open(World)) }
+  Session { host, writer, reader, published: proof_only([initial]), writes: proof_only([]) }
+}
+
+pub fn Session.set(edit self, at: Int, item: u8) {
+  require 0 <= at < @writer.items().size
+
+  claim @has_written(old self, at, [item])
+
+  spec before = self
+  @writer.set(at, item)
+  proof write_keeps_step(before, @writer.frame(), at, at + 1)
+  @writes = proof_only(with_write(@writes, @published.size, at, at + 1))
+}
+
+pub fn Session.write(edit self, start: Size, items: [u8]) {
+  require start + items.size <= @writer.items().size
+
+  claim @has_written(old self, start, items)
+
+  spec before = self
+  @writer.write(start, items)
+  proof write_keeps_step(before, @writer.frame(), start, start + items.size)
+  @writes = proof_only(with_write(@writes, @published.size, start, start + items.size))
+}
+
+// Whatever a caller does with the slice that it's lent, `items` is what it leaves there.
+pub fn Session.edit_range(edit self, start: Size, items: [u8]) {
+  require start + items.size <= @writer.items().size
+
+  claim @has_written(old self, start, items)
+
+  spec before = self
+  @writer.range_to_edit(start, start + items.size).copy_from(items)
+  proof write_keeps_step(before, @writer.frame(), start, start + items.size)
+  @writes = proof_only(with_write(@writes, @published.size, start, start + items.size))
+}
+
+// Whether these items have replaced those from `start` on, for the writer alone.
+spec fn Session.has_written(self, before: Session, start: Int, items: [u8]) -> Bool {
+  was = before.writer.items()
+  end = start + items.size
+  0 <= start <= end <= was.size
+    and @writer.items() == was[..start] + items + was[end..]
+    and @writes == with_write(before.writes, before.published.size, start, end)
+    and @published == before.published
+    and identical(@reader, before.reader)
+}
+
+pub fn Session.publish(edit self) -> Transfer {
+  // Rule 4: the writer carries on from exactly what it published.
+  claim @published == old @published + [(old @writer).items()]
+  claim @writer.items() == (old @writer).items()
+  claim @writes == old @writes and identical(@reader, old @reader)
+
+  spec before = self
+  proof unfold are_in_step(@writer.frame(), @host.buffer.frame(), @reader.frame(), @writes)
+  @published = proof_only(@published + [@writer.items()])
+  transfer = with World = edit @host { @writer.publish(World) }
+  proof marks_are_missed(@host.buffer.frame(), before.host.buffer.frame(), @writes)
+  proof publish_keeps_step(before, @host.buffer.frame(), @writer.frame())
+  transfer
+}
+
+pub fn Session.refresh(edit self) {
+  spec seen = (old @reader).version()
+
+  // Rule 2: the reader gets the newest version, and never an older one than before.
+  claim @reader.version() == @published.size - 1 and @reader.version() >= seen
+
+  // Rule 3: every byte that differs from its last look is in one of its ranges.
+  claim every at, item in @reader.items() {
+    item == (old @reader).items()[at] or covers(@reader.changes(), at)
+  }
+
+  claim are_tidy(@reader.changes(), @reader.items().size) and @reader.has_refreshed()
+  claim every at in 0..@reader.items().size {
+    covers(@reader.changes(), at)
+      == (not (old @reader).has_refreshed() or @was_written(seen, @reader.version(), at))
+  }
+
+  claim @published == old @published and @writes == old @writes and identical(@writer, old @writer)
+
+  spec spare = @host.buffer.frame()
+  spec held = @reader.frame()
+  proof unfold are_in_step(@writer.frame(), spare, held, @writes)
+  proof if held.version < spare.version { marks_are_missed(spare, held, @writes) }
+  with World = edit @host { @reader.refresh(World) }
+  proof unfold are_in_step(@writer.frame(), @host.buffer.frame(), @reader.frame(), @writes)
+}
+
+port World = TripleBuffer<u8>
+
+// Passes the port's calls on to a buffer that the proofs can see.
+type Host { buffer: TripleBuffer<u8> }
+
+Host is World {
+  fn take_writer(edit self) -> Writer<u8>? { @buffer.take_writer() }
+
+  fn take_reader(edit self) -> Reader<u8>? { @buffer.take_reader() }
+
+  fn swap_for_spare(edit self, id: Int, edit frame: Frozen<Frame<u8>>) -> Bool {
+    @buffer.swap_for_spare(id, edit frame)
+  }
+
+  fn swap_if_newer(edit self, id: Int, edit frame: Frozen<Frame<u8>>) -> Bool {
+    @buffer.swap_if_newer(id, edit frame)
+  }
+}
