@@ -24,7 +24,9 @@ pub type Session {
   writes: ProofOnly<List<Write>>,
 }
   claim @is_in_step()
-  claim every method { @shift() == (old self).shift() }
+  claim every method {
+    @shift() == (old self).shift() and @writer.item_size() == (old @writer).item_size()
+  }
   // Rule 1: the reader always shows one published version, byte for byte.
   claim 0 <= @reader.version() < @published.size
     and @reader.items() == @published[@reader.version()]
@@ -32,6 +34,10 @@ pub type Session {
 // Whether a version after `seen`, up to `latest`, wrote to the block that a position is in.
 spec fn Session.was_written(self, seen: Int, latest: Int, at: Int) -> Bool {
   0 <= at < @writer.items().size and has_write(@writes, seen, latest, @shift(), at >> @shift())
+}
+
+spec fn Session.spare_lacks(self, at: Int) -> Bool {
+  @was_written(@host.buffer.frame().version, @published.size, at)
 }
 
 spec fn has_write(writes: [Write], seen: Int, latest: Int, shift: BlockShift, block: Int) -> Bool {
@@ -50,6 +56,7 @@ spec fn Session.shift(self) -> BlockShift { @writer.frame().changes.shift }
 pub fn Session.new(initial: [u8], item_bytes: ItemBytes, block_size: BlockSize?) -> Session {
   claim succeeds and result.published == [initial] and result.writes.is_empty()
   claim succeeds and result.writer.items() == initial and not result.reader.has_refreshed()
+  claim succeeds and result.writer.item_size() == item_bytes
   claim succeeds and if block_size is some(size) { 1 << result.shift() == size }
 
   var host = Host { buffer: TripleBuffer.new(initial, item_bytes, block_size) }
@@ -103,16 +110,28 @@ spec fn Session.has_written(self, before: Session, start: Int, items: [u8]) -> B
 }
 
 pub fn Session.publish(edit self) -> Transfer {
+  spec size = (old @writer).items().size
+  spec item_bytes = (old @writer).item_size()
+  spec missed = range_list(0, size).count(at => (old self).spare_lacks(at))
+  spec ranges = range_list(0, size)
+    .count(at => (old self).spare_lacks(at) and not (old self).spare_lacks(at - 1))
+
   // Rule 4: the writer carries on from exactly what it published.
   claim @published == old @published + [(old @writer).items()]
   claim @writer.items() == (old @writer).items()
   claim @writes == old @writes and identical(@reader, old @reader)
+
+  // Rule 5: the recycled copy is sent as many items as it missed, unless a full copy is cheaper.
+  // Frame.catch_up claims that they're the very items that it missed.
+  claim (result is :copied_whole) == (size * item_bytes <= missed * item_bytes + ranges * 128)
+  claim if result is :patched(count) { count == missed }
 
   spec before = self
   proof unfold are_in_step(@writer.frame(), @host.buffer.frame(), @reader.frame(), @writes)
   @published = proof_only(@published + [@writer.items()])
   transfer = with World = edit @host { @writer.publish(World) }
   proof marks_are_missed(@host.buffer.frame(), before.host.buffer.frame(), @writes)
+  proof counts_agree(before, @host.buffer.frame())
   proof publish_keeps_step(before, @host.buffer.frame(), @writer.frame())
   transfer
 }

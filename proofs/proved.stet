@@ -76,9 +76,13 @@ proof fn write_keeps_step(before: Session, draft: Frame<u8>, start: Int, end: In
   }
 }
 
+spec fn since_for(newest: Frame<u8>, older: Frame<u8>) -> Since {
+  if older.version == newest.version - 1 { :previous } else { :base }
+}
+
 // A finished frame's marks say what one of the other two copies lacks, and it lacks nothing else.
 proof fn marks_are_missed(newest: Frame<u8>, older: Frame<u8>, writes: [Write]) {
-  spec since = if older.version == newest.version - 1 { Since.previous } else { Since.base }
+  spec since = since_for(newest, older)
   spec shift = newest.changes.shift
 
   require newest.is_finished() and matches(newest, writes) and differ_by(older, newest, writes)
@@ -119,4 +123,16 @@ proof fn publish_keeps_step(before: Session, newest: Frame<u8>, draft: Frame<u8>
 
   prove matches(draft, before.writes)
   unfold are_in_step(draft, newest, held, before.writes)
+}
+
+proof fn counts_agree(before: Session, newest: Frame<u8>) {
+  spec since = since_for(newest, before.host.buffer.frame())
+  spec size = newest.items.size
+
+  require every at: Int { newest.changes.has(since, at) == before.spare_lacks(at) }
+
+  claim newest.changes.position_count(since, 0, size)
+    == range_list(0, size).count(at => before.spare_lacks(at))
+  claim newest.changes.range_count(since, 0, size)
+    == range_list(0, size).count(at => before.spare_lacks(at) and not before.spare_lacks(at - 1))
 }

@@ -6,6 +6,8 @@ internal spec fn TripleBuffer.frame(self) -> Frame<T> { @spare.value }
 
 internal spec fn Writer.frame(self) -> Frame<T> { @draft }
 
+internal spec fn Writer.item_size(self) -> ItemBytes { @item_bytes }
+
 internal spec fn Reader.frame(self) -> Frame<T> { @frame.value }
 
 internal spec fn Reader.has_refreshed(self) -> Bool { @has_looked }
