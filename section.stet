@@ -171,20 +171,17 @@ pub inline fn Section.each_word(self, since: Since, edit next_word: Progress, vi
     invariant 0 <= next_word <= group * 64 and @is_clean(since, next_word * 64, group * 64 * 64)
 
     var left = @summary[group].since(since)
+    proof finding_first_word(self, since, group, next_word)
     while left != 0 {
       invariant is_rest_of(@summary[group].since(since), left)
       invariant 0 <= next_word <= group * 64 + left.trailing_zeros()
       invariant @is_clean(since, next_word * 64, (group * 64 + left.trailing_zeros()) * 64)
 
       at = group * 64 + left.trailing_zeros()
-      proof clearing_lowest_bit(@summary[group].since(since), left)
-      prove @word(since, at) != 0
+      proof finding_next_word(self, since, group, left)
       visit(at, @words[at].since(since))
       next_word = progress(at + 1)
       left &= left - 1
-      prove every other in next_word..group * 64 + left.trailing_zeros() {
-        @word(since, other) == 0
-      }
     }
   }
 }

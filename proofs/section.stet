@@ -22,6 +22,34 @@ proof fn clearing_lowest_bit(word: u64, rest: u64) {
   }
 }
 
+// The summary's lowest bit leads to the group's first word that has a mark.
+proof fn finding_first_word(section: Section, since: Since, group: Int, from: Int) {
+  require 0 <= group < group_count and section.is_clean(since, from * 64, group * 64 * 64)
+
+  spec summary = section.summary[group].since(since)
+  spec first = group * 64 + summary.trailing_zeros()
+
+  claim is_rest_of(summary, summary) and section.is_clean(since, from * 64, first * 64)
+
+  prove every at in group * 64..first { section.word(since, at) == 0 }
+}
+
+// Clearing that bit leads to the next such word.
+proof fn finding_next_word(section: Section, since: Since, group: Int, left: u64) {
+  require 0 <= group < group_count and left != 0
+  require is_rest_of(section.summary[group].since(since), left)
+
+  spec at = group * 64 + left.trailing_zeros()
+  spec next = group * 64 + (left & (left - 1)).trailing_zeros()
+
+  claim is_rest_of(section.summary[group].since(since), left & (left - 1))
+  claim at < next and section.word(since, at) != 0
+  claim section.is_clean(since, (at + 1) * 64, next * 64)
+
+  clearing_lowest_bit(section.summary[group].since(since), left)
+  prove every other in at + 1..next { section.word(since, other) == 0 }
+}
+
 spec fn without_lowest_run(word: u64) -> u64 { word & ((word | (word -% 1)) +% 1) }
 
 // The lowest of a word's `firsts` and `lasts` are the two ends of its lowest run of ones.
