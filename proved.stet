@@ -163,6 +163,21 @@ pub fn Session.refresh(edit self) {
   proof unfold are_in_step(@writer.frame(), @host.buffer.frame(), @reader.frame(), @writes)
 }
 
+// Each side takes the lock just once in a call, so to the other side that call happens all at once.
+pub fn publish_locks_once(edit writer: Writer<u8>) {
+  claim World.swap_for_spare.calls.size == 1
+  claim never uses World except [World.swap_for_spare]
+
+  writer.publish(World)
+}
+
+pub fn refresh_locks_once(edit reader: Reader<u8>) {
+  claim World.swap_if_newer.calls.size == 1
+  claim never uses World except [World.swap_if_newer]
+
+  reader.refresh(World)
+}
+
 port World = TripleBuffer<u8>
 
 // Passes the port's calls on to a buffer that the proofs can see.

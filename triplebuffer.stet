@@ -18,6 +18,7 @@ pub module
 
 part proofs/triplebuffer
 
+import cost
 import parallel
 import ./changes
 import ./copier
@@ -51,6 +52,8 @@ pub port type TripleBuffer<T: Plain> {
   unopened_writer: Writer<T>?,
   unopened_reader: Reader<T>?,
 }
+  // These methods run under the lock, so none may take longer on a larger state.
+  claim every method { cost.steps() <= 10 }
 
 // Returns a buffer whose version 0 is `initial`. By default, a block is as many items as fit in a
 // cache line. `item_bytes` affects only speed, and how closely ranges fit the changes.
@@ -85,6 +88,7 @@ internal fn TripleBuffer.swap_for_spare(edit self, id: Int, edit frame: Frozen<F
   claim identical(frame, if result { old @spare } else { old frame })
   claim never panics
   claim never allocates
+  claim never frees
 
   if id != @id { return false }
   swap(edit @spare, edit frame)
@@ -104,6 +108,7 @@ internal fn TripleBuffer.swap_if_newer(edit self, id: Int, edit frame: Frozen<Fr
   claim if result { frame.version >= @spare.version }
   claim never panics
   claim never allocates
+  claim never frees
 
   if id != @id { return false }
   if @spare.version > frame.version { swap(edit @spare, edit frame) }
