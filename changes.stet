@@ -106,6 +106,9 @@ fn Changes.block_count(self) -> Size { (@limit + (1 << @shift) - 1) >> @shift }
 
 // Returns how many positions each section covers. The last one may have fewer.
 pub fn Changes.section_size(self) -> Size {
+  proved require @is_valid()
+  claim never panics
+
   if @sections.size > 1 { section_blocks << @shift } else { @limit }
 }
 
@@ -175,11 +178,12 @@ inline fn Changes.mark(edit self, word: Size, bits: u64) {
 // Returns numbers that are no less than those of `extent`, from the summaries alone.
 pub simd fn Changes.extent_bound(self, since: Since) -> Extent {
   proved require @is_valid()
-  claim result.ranges >= @range_count(since, 0, @limit)
+  claim @range_count(since, 0, @limit) <= result.ranges <= @limit + section_blocks
   claim @position_count(since, 0, @limit) <= result.positions <= @limit
 
   var words = 0
   for index, section in @sections {
+    invariant words <= index * section_words
     invariant @runs_below(since, index * section_blocks) <= words * 32
     invariant @blocks_below(since, index * section_blocks) <= words * 64
 
@@ -196,6 +200,7 @@ pub simd fn Changes.extent(self, since: Since) -> Extent {
   proved require @is_valid()
   claim result.ranges == @range_count(since, 0, @limit)
   claim result.positions == @position_count(since, 0, @limit)
+  claim never panics
 
   var ranges = 0, blocks = 0, end_block = -1
   for index, section in @sections {

@@ -29,8 +29,9 @@ pub spec fn costs_a_full_copy(missed: Changes, since: Since, item_bytes: ItemByt
 
 // Decides how to update a list of `size` items that lacks these changes.
 pub fn Plan.new(missed: Changes, since: Since, size: Size, item_bytes: ItemBytes) -> Plan {
-  proved require missed.is_valid() and size == missed.limit
+  proved require missed.is_valid() and size == missed.limit and size <= 1 << 48
   claim result.is_whole == costs_a_full_copy(missed, since, item_bytes)
+  claim never panics
 
   // The bound settles most cases, and is much quicker to find than the extent.
   bound = missed.extent_bound(since)
@@ -61,6 +62,7 @@ pub simd fn patch_section<T: Plain>(
   proved require missed.is_valid() and index < missed.sections.size
   proved require stale.size == missed.section_start(index + 1) - offset
 
+  claim never panics
   claim result == missed.position_count(since, offset, offset + stale.size)
   claim every at in 0..stale.size {
     identical(stale[at], if missed.has(since, offset + at) { newest[at] } else { (old stale)[at] })
@@ -76,6 +78,7 @@ pub simd fn patch_section<T: Plain>(
   ranges.reserve(2 * word_count)
   var done = progress(0)
   missed.each_range(index, since, edit done, range => {
+    invariant every found in ranges { found.start <= found.end <= stale.size }
     invariant item_count == missed.position_count(since, offset, offset + done)
     invariant every at in 0..stale.size {
       covers(ranges, at) == (at < done and missed.has(since, offset + at))
@@ -113,6 +116,8 @@ pub simd fn patch_section<T: Plain>(
 fn is_full_copy_cheaper(missed: Extent, size: Size, item_bytes: ItemBytes) -> Bool {
   spec patch_cost = missed.positions * item_bytes + missed.ranges * range_cost_bytes
 
+  proved require missed.ranges <= 1 << 50
+  claim never panics
   claim result == (size * item_bytes <= patch_cost)
 
   // Dividing, where the claim multiplies, keeps a huge `item_bytes` from overflowing.
@@ -122,6 +127,8 @@ fn is_full_copy_cheaper(missed: Extent, size: Size, item_bytes: ItemBytes) -> Bo
 fn patch<T: Plain>(edit stale: [T], newest: [T], ranges: [Range], line_items: LineItems) {
   require stale.size == newest.size
 
+  proved require every range in ranges { range.start <= range.end <= stale.size }
+  claim never panics
   claim every range in ranges {
     every at in range.start..range.end { identical(stale[at], newest[at]) }
   }

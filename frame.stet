@@ -214,7 +214,8 @@ inline fn Frame.send_sections(
   proved require items.size == @items.size and sections.size == @changes.sections.size
   claim have_followed(sections, old sections, @changes.sections, keep, sections.size)
   claim @has_sent(items, old items, since, plan, items.size)
-  claim plan.is_whole or result == @changes.position_count(since, 0, items.size)
+  claim result == @sent_count(since, plan, 0, items.size)
+  claim never panics
 
   section_size = @changes.section_size()
   if plan.is_worth_sharing {
@@ -222,9 +223,8 @@ inline fn Frame.send_sections(
     var item_counts = List<Size>.filled(sections.size, 0)
     parallel.each_index(sections.size, index => {
       invariant have_followed(sections, old sections, @changes.sections, keep, index)
-      invariant plan.is_whole
-        or item_counts[..index].sum()
-          == @changes.position_count(since, 0, @changes.section_start(index))
+      invariant item_counts[..index].sum()
+        == @sent_count(since, plan, 0, @changes.section_start(index))
       invariant @has_sent(items, old items, since, plan, @changes.section_start(index))
 
       proof section_bounds(@changes, index)
@@ -239,8 +239,7 @@ inline fn Frame.send_sections(
   var item_count = 0
   for index in 0..sections.size {
     invariant have_followed(sections, old sections, @changes.sections, keep, index)
-    invariant plan.is_whole
-      or item_count == @changes.position_count(since, 0, @changes.section_start(index))
+    invariant item_count == @sent_count(since, plan, 0, @changes.section_start(index))
     invariant @has_sent(items, old items, since, plan, @changes.section_start(index))
 
     proof section_bounds(@changes, index)
@@ -258,7 +257,8 @@ inline fn Frame.send_section(self, index: Size, edit stale: [T], since: Since, p
 
   proved require index < @changes.sections.size
   proved require stale.size == @changes.section_start(index + 1) - offset
-  claim plan.is_whole or result == @changes.position_count(since, offset, offset + stale.size)
+  claim never panics
+  claim result == @sent_count(since, plan, offset, offset + stale.size)
   claim every at in 0..stale.size {
     identical(
       stale[at],

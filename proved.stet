@@ -68,6 +68,7 @@ pub fn Session.set(edit self, at: Int, item: u8) {
   require 0 <= at < @writer.items().size
 
   claim @has_written(old self, at, [item])
+  claim never panics
 
   spec before = self
   @writer.set(at, item)
@@ -79,6 +80,7 @@ pub fn Session.write(edit self, start: Size, items: [u8]) {
   require start + items.size <= @writer.items().size
 
   claim @has_written(old self, start, items)
+  claim never panics
 
   spec before = self
   @writer.write(start, items)
@@ -91,6 +93,7 @@ pub fn Session.edit_range(edit self, start: Size, items: [u8]) {
   require start + items.size <= @writer.items().size
 
   claim @has_written(old self, start, items)
+  claim never panics
 
   spec before = self
   @writer.range_to_edit(start, start + items.size).copy_from(items)
@@ -115,6 +118,9 @@ pub fn Session.publish(edit self) -> Transfer {
   spec missed = range_list(0, size).count(at => (old self).spare_lacks(at))
   spec ranges = range_list(0, size)
     .count(at => (old self).spare_lacks(at) and not (old self).spare_lacks(at - 1))
+
+  proved require @published.size < 1 << 62  // A version's number is an Int.
+  claim never panics
 
   // Rule 4: the writer carries on from exactly what it published.
   claim @published == old @published + [(old @writer).items()]
@@ -153,6 +159,7 @@ pub fn Session.refresh(edit self) {
       == (not (old @reader).has_refreshed() or @was_written(seen, @reader.version(), at))
   }
 
+  claim never panics
   claim @published == old @published and @writes == old @writes and identical(@writer, old @writer)
 
   spec spare = @host.buffer.frame()

@@ -70,6 +70,8 @@ pub spec fn Section.word(self, since: Since, at: Int) -> u64 {
 
 // How many of the words below `end` have a mark.
 pub spec fn Section.words_below(self, since: Since, end: Int) -> Int {
+  claim 0 <= result <= max(end, 0)
+
   if end <= 0 {
     0
   } else {

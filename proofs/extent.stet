@@ -231,6 +231,7 @@ proof fn tally_gives_extent(
 ) {
   require changes.is_valid()
   require changes.is_tally(since, changes.sections.size * section_blocks, ranges, blocks, end_block)
+  claim 0 <= blocks << changes.shift <= 1 << 57 and max(end_block, 0) << changes.shift <= 1 << 57
   claim changes.range_count(since, 0, changes.limit) == ranges
   claim changes.position_count(since, 0, changes.limit)
     == (blocks << changes.shift) - max((max(end_block, 0) << changes.shift) - changes.limit, 0)

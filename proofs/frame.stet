@@ -48,3 +48,7 @@ spec fn Frame.has_sent(self, now: [T], before: [T], since: Since, plan: Plan, do
     identical(now[at], if at < done and @sends(since, plan, at) { @items[at] } else { before[at] })
   }
 }
+
+spec fn Frame.sent_count(self, since: Since, plan: Plan, start: Int, end: Int) -> Int {
+  if plan.is_whole { end - start } else { @changes.position_count(since, start, end) }
+}
