@@ -96,16 +96,24 @@ inline fn Frame.record(edit self, start: Size, end: Size) {
   proved require start <= end <= @items.size
   claim @extends(old self, start, end) and identical(@items, old @items)
 
-  if start != @run_end { @start_run(start) }
+  if start != @run_end {
+    @end_run(start)
+    @run_start = start
+  }
+
   @run_end = end
 }
 
-// Records the current run, and begins another. It's inline because a call makes the caller's loop
-// save its registers, and those stores crowd scattered writes out of the processor's queue.
-inline fn Frame.start_run(edit self, start: Size) {
-  proved require start <= @items.size
+// Marks the current run, before another begins at `start`. It's inline because a call makes the
+// caller's loop save its registers, and those stores crowd scattered writes out of the processor's
+// queue.
+inline fn Frame.end_run(edit self, start: Size) {
   claim @extends(old self, 0, 0) and identical(@items, old @items)
-  claim @run_start == start and @run_end == start
+  claim every since: Since {
+    every block: Int {
+      is_marked(@changes.sections, since, block) == @records(since, block)
+    }
+  }
 
   // The write comes at once, but without this, scattered writes wait for memory one after another,
   // and take three times as long.
@@ -117,8 +125,6 @@ inline fn Frame.start_run(edit self, start: Size) {
   } else {
     @end_row(start - @run_start)
   }
-
-  (@run_start, @run_end) = (start, start)
 }
 
 // Records a run of several items. Runs that are evenly spaced are probably the rows of a grid, and
