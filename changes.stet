@@ -105,7 +105,7 @@ pub fn Changes.new(limit: Size, shift: BlockShift) -> Changes {
 fn Changes.block_count(self) -> Size { (@limit + (1 << @shift) - 1) >> @shift }
 
 // Returns how many positions each section covers. The last one may have fewer.
-pub fn Changes.section_size(self) -> Size {
+internal fn Changes.section_size(self) -> Size {
   proved require @is_valid()
   claim never panics
 
@@ -176,7 +176,7 @@ inline fn Changes.mark(edit self, word: Size, bits: u64) {
 }
 
 // Returns numbers that are no less than those of `extent`, from the summaries alone.
-pub simd fn Changes.extent_bound(self, since: Since) -> Extent {
+internal simd fn Changes.extent_bound(self, since: Since) -> Extent {
   proved require @is_valid()
   claim @range_count(since, 0, @limit) <= result.ranges <= @limit + section_blocks
   claim @position_count(since, 0, @limit) <= result.positions <= @limit
@@ -196,7 +196,7 @@ pub simd fn Changes.extent_bound(self, since: Since) -> Extent {
 }
 
 // Returns how many ranges have changed and how many positions they hold, without listing them.
-pub simd fn Changes.extent(self, since: Since) -> Extent {
+internal simd fn Changes.extent(self, since: Since) -> Extent {
   proved require @is_valid()
   claim result.ranges == @range_count(since, 0, @limit)
   claim result.positions == @position_count(since, 0, @limit)
@@ -230,7 +230,7 @@ pub simd fn Changes.extent(self, since: Since) -> Extent {
 
 // Calls `visit` with the changed ranges of one section, in order. They're counted from the start of
 // the section, and are split at the edge of each word. `done` is where the last one ended.
-pub inline fn Changes.each_range(
+internal inline fn Changes.each_range(
   self,
   index: Size,
   since: Since,
@@ -257,7 +257,7 @@ pub inline fn Changes.each_range(
 }
 
 // Replaces the contents of `ranges` with the changed ranges, in order. No two of them touch.
-pub simd fn Changes.list_into(self, since: Since, edit ranges: List<Range>) {
+internal simd fn Changes.list_into(self, since: Since, edit ranges: List<Range>) {
   proved require @is_valid()
   claim are_tidy(ranges, @limit)
   claim every at: Int { covers(ranges, at) == @has(since, at) }

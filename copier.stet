@@ -28,7 +28,7 @@ pub spec fn costs_a_full_copy(missed: Changes, since: Since, item_bytes: ItemByt
 }
 
 // Decides how to update a list of `size` items that lacks these changes.
-pub fn Plan.new(missed: Changes, since: Since, size: Size, item_bytes: ItemBytes) -> Plan {
+internal fn Plan.new(missed: Changes, since: Since, size: Size, item_bytes: ItemBytes) -> Plan {
   proved require missed.is_valid() and size == missed.limit and size <= 1 << 48
   claim result.is_whole == costs_a_full_copy(missed, since, item_bytes)
   claim never panics
@@ -47,7 +47,7 @@ pub fn Plan.new(missed: Changes, since: Since, size: Size, item_bytes: ItemBytes
 }
 
 // Patches the items of one section, and returns how many were copied.
-pub simd fn patch_section<T: Plain>(
+internal simd fn patch_section<T: Plain>(
   edit stale: [T],
   newest: [T],
   missed: Changes,

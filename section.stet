@@ -102,7 +102,7 @@ pub fn Section.new() -> Section {
 }
 
 // Records that this version changed some of the 64 blocks of one word.
-pub inline fn Section.mark(edit self, at: Size, bits: u64) {
+internal inline fn Section.mark(edit self, at: Size, bits: u64) {
   proved require bits != 0
   claim every since: Since {
     every block: Int {
@@ -166,7 +166,12 @@ pub simd fn Section.follow(edit self, newest: Section, keep: Keep) {
 
 // Calls `visit` with the index and the bits of each word that has a change, in order. `next_word`
 // is the word after the last one that was visited.
-pub inline fn Section.each_word(self, since: Since, edit next_word: Progress, visit: fn(Int, u64)) {
+internal inline fn Section.each_word(
+  self,
+  since: Since,
+  edit next_word: Progress,
+  visit: fn(Int, u64),
+) {
   proved require next_word == 0
 
   for group in 0..group_count {
@@ -190,7 +195,7 @@ pub inline fn Section.each_word(self, since: Since, edit next_word: Progress, vi
 
 // Calls `visit` with the start and the end of each run of changed blocks, in order. Runs are split
 // at the edge of each word. `done` is where the last one ended.
-pub inline fn Section.each_run(self, since: Since, edit done: Progress, visit: fn(Int, Int)) {
+internal inline fn Section.each_run(self, since: Since, edit done: Progress, visit: fn(Int, Int)) {
   proved require done == 0
 
   var next_word = progress(0)
