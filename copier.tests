@@ -34,3 +34,20 @@ test "many tiny ranges cost more than a full copy, unless the items are large" {
   expect transfer_stripes(1, 64) == :copied_whole
   expect transfer_stripes(1, 64, item_bytes: 8) == :patched(256)
 }
+
+// Either way gives the same answers, so no proof would notice if this choice went wrong.
+test "other cores are asked to help only with a job of more than 2 MiB" {
+  (written, is_shared) = each((0, false), (1 << 10, false), (1 << 20, false), (4 << 20, true))
+  var missed = Changes.new(64 << 20, 6)
+  missed.add(0, written)
+  expect Plan.new(missed, :previous, 64 << 20, 1)
+    == Plan { is_whole: false, is_worth_sharing: is_shared }
+}
+
+test "a full copy is shared only if the state is larger than 2 MiB" {
+  (limit, is_shared) = each((2 << 20, false), ((2 << 20) + 1, true))
+  var missed = Changes.new(limit, 6)
+  missed.add(0, limit)
+  expect Plan.new(missed, :previous, limit, 1)
+    == Plan { is_whole: true, is_worth_sharing: is_shared }
+}

@@ -184,3 +184,88 @@ test "a write outside the state panics, even within the last block" {
     }) fails tasks.StopReport(_)
   }
 }
+
+test "a dropped writer's unpublished writes are lost, and the reader carries on" {
+  with World = zeros(3) {
+    var reader = Reader.open(World)
+    reader.refresh(World)
+    publish_one_write_of_two()
+    reader.refresh(World)
+    expect reader.items() == [1, 0, 0] and reader.pairs() == [(0, 1)]
+    reader.refresh(World)
+    expect reader.items() == [1, 0, 0] and reader.version() == 1
+  }
+}
+
+fn publish_one_write_of_two() {
+  var writer = Writer.open(World)
+  writer.set(0, 1)
+  writer.publish(World)
+  writer.set(2, 9)
+}
+
+test "the writer carries on after the reader is dropped" {
+  with World = zeros(1000) {
+    var writer = Writer.open(World)
+    writer.set(0, 1)
+    writer.publish(World)
+    look_once()
+
+    // The first of these recycles version 0, which the reader handed back.
+    for at in 1..4 {
+      writer.set(at, 1)
+      expect writer.publish(World) == :patched(if at == 1 { 2 } else { 1 })
+    }
+
+    expect writer.items() == List.filled_by(1000, at => u8(at < 4))
+  }
+}
+
+fn look_once() {
+  var reader = Reader.open(World)
+  reader.refresh(World)
+}
+
+test "the results are the same inside tasks.isolated, where a publish copies the state" {
+  with World = zeros(1000) {
+    var reader = Reader.open(World)
+    reader.refresh(World)
+    transfers = tasks.isolated(() => {
+      var writer = Writer.open(World), done = List<Transfer>()
+      for at in 0..3 {
+        writer.set(at * 2, 1)
+        done.push(writer.publish(World))
+      }
+
+      done
+    })
+
+    expect transfers == [:patched(1), :patched(1), :patched(1)]
+    reader.refresh(World)
+    expect reader.pairs() == [(0, 1), (2, 3), (4, 5)]
+    expect reader.items() == List.filled_by(1000, at => u8(at is 0 | 2 | 4))
+  }
+}
+
+const nan_bits: u32 = 0x7fc0_0000  // Stet has only this one NaN.
+
+// The promises are proved for bytes, where equal items have the same bits. Floats needn't.
+test "floats arrive bit for bit, even a NaN and the sign of a zero" {
+  item_bytes = each(12, 1 << 20)  // One leads to full copies, and the other to patches.
+  bits: [u32; 4] = [nan_bits, 0x8000_0000, 0xff80_0000, 1]
+  initial = List.filled(5, Particle { x: 0.0, y: F32.from_bits(nan_bits), z: 0.0 })
+  with Particles = TripleBuffer.new(initial, item_bytes, block_size: 1) {
+    var writer = Writer.open(Particles), reader = Reader.open(Particles)
+    reader.refresh(Particles)
+    for at, pattern in bits {
+      writer.range_to_edit(at, at + 1)[0].x = F32.from_bits(pattern)
+      expect (writer.publish(Particles) is :copied_whole) == (item_bytes == 12)
+      reader.refresh(Particles)
+      expect reader.pairs() == [(at, at + 1)]
+      for index, particle in reader.items() {
+        expect particle.x.bits() == if index <= at { bits[index] } else { 0 }
+        expect particle.y.bits() == nan_bits
+      }
+    }
+  }
+}
