@@ -136,7 +136,6 @@ pub inline fn Changes.add(edit self, start: Size, end: Size) {
       }
     }
 
-    prove every k in 0..64 { has_bit(bits, k) == (first <= word * 64 + k) }
     @mark(word, bits)
     bits = all_bits
   }
@@ -184,8 +183,10 @@ internal simd fn Changes.extent_bound(self, since: Since) -> Extent {
   var words = 0
   for index, section in @sections {
     invariant words <= index * section_words
+
+    // A word with a mark has at most 32 runs and 64 blocks, and the others have none.
     invariant @runs_below(since, index * section_blocks) <= words * 32
-    invariant @blocks_below(since, index * section_blocks) <= words * 64
+      and @blocks_below(since, index * section_blocks) <= words * 64
 
     proof words_bound_blocks(self, since, index, section_words)
     words += section.word_count(since)
@@ -208,6 +209,7 @@ internal simd fn Changes.extent(self, since: Since) -> Extent {
 
     var next_word = progress(0)
     section.each_word(since, edit next_word, (at, bits) => {
+      // The counts are right up to the end of the last word that was visited.
       invariant next_word >= 0
         and @is_tally(since, index * section_blocks + next_word * 64, ranges, blocks, end_block)
 
@@ -267,7 +269,6 @@ internal simd fn Changes.list_into(self, since: Since, edit ranges: List<Range>)
     invariant @is_listed(since, ranges, @section_start(index))
 
     offset = index * @section_size()
-    proof section_bounds(self, index)
     var done = progress(0)
     @each_range(index, since, edit done, range => {
       invariant @is_listed(since, ranges, offset + done)

@@ -78,13 +78,11 @@ internal simd fn patch_section<T: Plain>(
   ranges.reserve(2 * word_count)
   var done = progress(0)
   missed.each_range(index, since, edit done, range => {
-    invariant every found in ranges { found.start <= found.end <= stale.size }
     invariant item_count == missed.position_count(since, offset, offset + done)
     invariant every at in 0..stale.size {
       covers(ranges, at) == (at < done and missed.has(since, offset + at))
     }
 
-    prove missed.is_next_range(since, offset + done, offset + range.start, offset + range.end)
     proof next_range_counts(
       missed,
       since,
@@ -100,7 +98,6 @@ internal simd fn patch_section<T: Plain>(
     item_count += range.end - range.start
   })
 
-  prove missed.is_next_range(since, offset + done, offset + stale.size, offset + stale.size)
   proof next_range_counts(
     missed,
     since,

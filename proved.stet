@@ -36,6 +36,7 @@ spec fn Session.was_written(self, seen: Int, latest: Int, at: Int) -> Bool {
   0 <= at < @writer.items().size and has_write(@writes, seen, latest, @shift(), at >> @shift())
 }
 
+// Whether the spare copy has missed a write to a position's block, counting the unpublished ones.
 spec fn Session.spare_lacks(self, at: Int) -> Bool {
   @was_written(@host.buffer.frame().version, @published.size, at)
 }
@@ -167,7 +168,6 @@ pub fn Session.refresh(edit self) {
   proof unfold are_in_step(@writer.frame(), spare, held, @writes)
   proof if held.version < spare.version { marks_are_missed(spare, held, @writes) }
   with World = edit @host { @reader.refresh(World) }
-  proof unfold are_in_step(@writer.frame(), @host.buffer.frame(), @reader.frame(), @writes)
 }
 
 // Each side takes the lock just once in a call, so to the other side that call happens all at once.

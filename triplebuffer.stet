@@ -52,7 +52,8 @@ pub port type TripleBuffer<T: Plain> {
   unopened_writer: Writer<T>?,
   unopened_reader: Reader<T>?,
 }
-  // These methods run under the lock, so none may take longer on a larger state.
+  // These methods run under the lock, so each does a fixed amount of work, whatever the state's
+  // size.
   claim every method { cost.steps() <= 10 }
 
 // Returns a buffer whose version 0 is `initial`. By default, a block is as many items as fit in a

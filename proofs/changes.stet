@@ -14,9 +14,6 @@ pub proof fn section_bounds(changes: Changes, index: Int) {
   claim changes.section_start(index) == start and start == (index * section_blocks) << changes.shift
   claim changes.section_start(index + 1) == min(start + changes.section_size(), changes.limit)
   claim start < changes.limit
-
-  unfold changes.block_start(index * section_blocks)
-  unfold changes.block_start((index + 1) * section_blocks)
 }
 
 // A section's next run of blocks is its next range of positions.
@@ -48,14 +45,5 @@ pub proof fn run_is_next_range(
       < changes.block_start(base + end)
   }
 
-  section_bounds(changes, index)
-  prove every block in base + from..base + end {
-    is_marked(changes.sections, since, block) == (block >= base + first)
-  }
-
   prove if first < end { is_marked(changes.sections, :base, base + first) }
-  unfold changes.block_start(base + from)
-  unfold changes.block_start(base + first)
-  unfold changes.block_start(base + end)
-  unfold changes.block_start(base + section_blocks)
 }

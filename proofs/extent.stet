@@ -68,8 +68,6 @@ proof fn tally_skips(
   require changes.is_tally(since, base + from * 64, ranges, blocks, end_block)
 
   claim changes.is_tally(since, base + to * 64, ranges, blocks, end_block)
-
-  clean_blocks_add_nothing(changes, since, base + from * 64, base + to * 64)
 }
 
 proof fn tally_adds(
@@ -97,11 +95,6 @@ proof fn tally_adds(
     first + bits.bit_width(),
   )
 
-  prove every k in 0..64 {
-    has_bit(bits, k) == is_marked(changes.sections, since, first + k)
-  }
-
-  prove (end_block == first) == is_marked(changes.sections, since, first - 1)
   word_shape(bits, end_block == first)
   word_counts(changes, since, first, bits, starts, 64)
   counts_ones(bits)
@@ -190,13 +183,10 @@ proof fn blocks_give_positions(changes: Changes, since: Since, end: Int) {
   claim changes.position_count(since, 0, limit)
     == (changes.blocks_below(since, end) << changes.shift) - shortfall
 
-  unfold changes.block_start(end)
   if end > 0 {
     spec start = changes.block_start(end - 1)
-    unfold changes.block_start(end - 1)
     blocks_give_positions(changes, since, end - 1)
     prove start == (end - 1) << changes.shift and start < limit
-    prove changes.has(since, start - 1) == is_marked(changes.sections, since, end - 2)
     stretch_counts(changes, since, 0, start, limit, is_marked(changes.sections, since, end - 1))
   }
 }
@@ -217,7 +207,6 @@ proof fn all_blocks_counted(changes: Changes, since: Since) {
     == (changes.blocks_below(since, end) << changes.shift) - shortfall
   claim changes.blocks_below(since, end) <= count and shortfall >= 0
 
-  prove changes.block_start(count) == changes.limit
   clean_blocks_add_nothing(changes, since, count, end)
   blocks_give_positions(changes, since, count)
 }
@@ -239,7 +228,6 @@ proof fn tally_gives_extent(
   all_blocks_counted(changes, since)
   spec count = blocks_in(changes.limit, changes.shift)
   prove end_block <= count and (end_block == count) == is_marked(changes.sections, since, count - 1)
-  prove if end_block < count { max(end_block, 0) << changes.shift <= changes.limit }
 }
 
 // No two runs begin in neighboring blocks.

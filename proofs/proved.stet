@@ -68,7 +68,6 @@ proof fn write_keeps_step(before: Session, draft: Frame<u8>, start: Int, end: In
   claim are_in_step(draft, before.host.buffer.frame(), before.reader.frame(), writes)
 
   unfold are_in_step(was, before.host.buffer.frame(), before.reader.frame(), before.writes)
-  unfold are_in_step(draft, before.host.buffer.frame(), before.reader.frame(), writes)
   prove every at in 0..was.items.size {
     if start <= at < end {
       touches(start, end, was.changes.shift, at >> was.changes.shift)
@@ -115,14 +114,12 @@ proof fn publish_keeps_step(before: Session, newest: Frame<u8>, draft: Frame<u8>
   claim are_in_step(draft, newest, held, before.writes)
 
   unfold are_in_step(was, spare, held, before.writes)
-  prove matches(newest, before.writes)
+
+  // The recycled copy knows all that the reader's lacks, apart from the version just published.
   prove every block: Int {
     spare.records_after(held.version, block)
       == has_write(before.writes, held.version, was.version - 1, was.changes.shift, block)
   }
-
-  prove matches(draft, before.writes)
-  unfold are_in_step(draft, newest, held, before.writes)
 }
 
 proof fn counts_agree(before: Session, newest: Frame<u8>) {

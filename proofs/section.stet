@@ -30,8 +30,6 @@ proof fn finding_first_word(section: Section, since: Since, group: Int, from: In
   spec first = group * 64 + summary.trailing_zeros()
 
   claim is_rest_of(summary, summary) and section.is_clean(since, from * 64, first * 64)
-
-  prove every at in group * 64..first { section.word(since, at) == 0 }
 }
 
 // Clearing that bit leads to the next such word.
@@ -109,27 +107,7 @@ pub spec fn ones_below(word: u64, end: Int) -> Int {
   if end <= 0 { 0 } else { ones_below(word, end - 1) + Int(has_bit(word, end - 1)) }
 }
 
-pub proof fn counts_ones(word: u64) {
-  claim word.count_ones() == ones_below(word, 64)
-
-  counts_low_ones(word, 64)
-}
-
-proof fn counts_low_ones(word: u64, end: Int) {
-  require 1 <= end <= 64
-  claim (word <<% (64 - end)).count_ones() == ones_below(word, end)
-
-  if end > 1 {
-    counts_low_ones(word, end - 1)
-    top_bit_counts(word <<% (64 - end))
-    prove (word <<% (64 - end)) <<% 1 == word <<% (65 - end)
-    prove has_bit(word <<% (64 - end), 63) == has_bit(word, end - 1)
-  }
-}
-
-proof fn top_bit_counts(word: u64) {
-  claim word.count_ones() == (word <<% 1).count_ones() + Int(has_bit(word, 63))
-}
+pub proof fn counts_ones(word: u64) { claim word.count_ones() == ones_below(word, 64) }
 
 proof fn summary_counts_words(section: Section, since: Since, group: Int, end: Int) {
   require 0 <= group < group_count and 0 <= end <= 64
