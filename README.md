@@ -93,19 +93,39 @@ It keeps three copies of the state, six bits for each block (and at least 25 KB)
 list of ranges. However many versions the reader skips, no history piles up.
 
 ## What's proved and what's tested
-Proved, with `Int` standing in for the item type:
-- The writer's swap exchanges its copy with the spare one. The reader's swap does so exactly when
-  the spare one is newer, so it never gives the reader an older version. Neither swap allocates or
-  panics, and neither swaps for a caller with another buffer's id.
-- A patch copies every item in the ranges that it's given, and changes no other.
-- The test for a full copy is true exactly when the whole state is no larger than the missed bytes
-  plus 128 for each range. That figure is an estimate, from measurements.
-- `set` and `write` never allocate.
+**Proved,** in proved.stet, for a state of bytes of any size, with any block size. It makes the real
+calls, in any order, beside a plain history of every version and every write.
+- The reader always shows one published version, byte for byte. Writing and publishing don't change
+  what it shows.
+- `refresh` gives it the newest version, and never an older one than before.
+- Its ranges cover every byte that differs from its last look. They're exactly the blocks written
+  since then, in skipped versions too, in order and merged. The first look covers everything.
+- A write changes just the bytes that it names. After `publish`, the writer carries on from exactly
+  what it published.
+- `publish` copies the whole state exactly when that's no larger than the missed bytes plus 128 for
+  each missed range. Otherwise it reports how many items are in the blocks that the recycled copy
+  missed. A claim in frame.stet adds that it changes no others, on one core or on several.
+- `publish` and `refresh` each take the lock once, for a fixed amount of work that neither allocates
+  nor frees. Neither swaps for a caller with another buffer's id.
+- No write within the state panics, and nor does `refresh`, or `publish` for the first 2^62
+  versions. `set` and `write` never allocate.
 
-Only tested: recording, counting and listing the ranges, working out which of them a copy has
-missed, dividing the copying among cores, and so the overall promises, that the reader sees one
-whole version and is told of every change. The tests compare the package with a plain model that
-keeps every version, run the two sides in simulated orders, and run them on real threads with up to
-256 MiB of state.
+**Where the proofs stop**
+- They take one whole call at a time. That stands for two threads, since a call's only use of what's
+  shared and changeable is its one swap. That last step is an argument, and not a proof, and it
+  relies on Stet's lock and `Frozen`.
+- The promises are proved for `u8` alone. The claims on the generic code beneath them are also
+  proved for `F32`, which is the type that `stet prove --list-claims` names. To see those for `u8`,
+  run `stet prove proved.stet --list-claims`. The code never looks inside an item.
+- They say nothing of running out of memory, or of time outside the lock. The 128 is an estimate,
+  from measurements.
 
-Checked at run time: a position outside the state panics, as does passing another buffer's port.
+**Only tested**
+- Two threads at once: in simulated orders, and on real threads with up to 256 MiB of state.
+- Other item types, the default block size, opening a side twice, dropping one, publishing inside
+  `tasks.isolated`, and that `TripleBuffer.new` doesn't panic.
+- When a publish asks other cores for help, and that a small one doesn't copy the state by accident.
+
+The tests also compare the package with a plain model that keeps every version.
+
+**Checked at run time:** a position outside the state panics, as does passing another buffer's port.
