@@ -105,8 +105,8 @@ calls, in any order, beside a plain history of every version and every write.
 - `publish` copies the whole state exactly when that's no larger than the missed bytes plus 128 for
   each missed range. Otherwise it reports how many items are in the blocks that the recycled copy
   missed. A claim in frame.stet adds that it changes no others, on one core or on several.
-- `publish` and `refresh` each take the lock once, for a fixed amount of work that neither allocates
-  nor frees. Neither swaps for a caller with another buffer's id.
+- `publish` and `refresh` each take the lock once, for a swap that neither allocates nor frees.
+  Neither swaps for a caller with another buffer's id.
 - No write within the state panics, and nor does `refresh`, or `publish` for the first 2^62
   versions. `set` and `write` never allocate.
 
@@ -117,14 +117,14 @@ calls, in any order, beside a plain history of every version and every write.
 - The promises are proved for `u8` alone. The claims on the generic code beneath them are also
   proved for `F32`, which is the type that `stet prove --list-claims` names. To see those for `u8`,
   run `stet prove proved.stet --list-claims`. The code never looks inside an item.
-- They say nothing of running out of memory, or of time outside the lock. The 128 is an estimate,
-  from measurements.
+- They say nothing of running out of memory, or of how long a call or a swap takes. The 128 is an
+  estimate, from measurements.
 
 **Only tested**
 - Two threads at once: in simulated orders, and on real threads with up to 256 MiB of state.
 - Other item types, the default block size, opening a side twice, dropping one, publishing inside
   `tasks.isolated`, and that `TripleBuffer.new` doesn't panic.
-- When a publish asks other cores for help, and that a small one doesn't copy the state by accident.
+- When a publish asks other cores for help, and that a small publish and its refresh are quick.
 
 The tests also compare the package with a plain model that keeps every version.
 

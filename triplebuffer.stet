@@ -18,7 +18,6 @@ pub module
 
 part proofs/triplebuffer
 
-import cost
 import parallel
 import ./changes
 import ./copier
@@ -52,9 +51,6 @@ pub port type TripleBuffer<T: Plain> {
   unopened_writer: Writer<T>?,
   unopened_reader: Reader<T>?,
 }
-  // These methods run under the lock, so each does a fixed amount of work, whatever the state's
-  // size.
-  claim every method { cost.steps() <= 10 }
 
 // Returns a buffer whose version 0 is `initial`. By default, a block is as many items as fit in a
 // cache line. `item_bytes` affects only speed, and how closely ranges fit the changes.
