@@ -64,7 +64,8 @@ power of two.
 
 **Publish from `main` or a thread of `cores.each`.** Inside a server's request, a pool's worker or
 `tasks.isolated`, Stet copies a value that's handed to other threads. The results are the same
-there, but every `publish` copies the whole state.
+there, but every `publish` copies the whole state twice, even if it reports a patch. The reader can
+run in any of those at no such cost.
 
 demo/main.stet is a larger example, which walks Langton's ant over 16 million cells. To run it:
 
@@ -119,11 +120,14 @@ calls, in any order, beside a plain history of every version and every write.
   run `stet prove proved.stet --list-claims`. The code never looks inside an item.
 - They say nothing of running out of memory, or of how long a call or a swap takes. The 128 is an
   estimate, from measurements.
+- They don't see the copies that Stet makes of a `Frozen`, or the memory in which it counts an
+  isolated task's references. So "copies" above means what the package's own code copies.
 
 **Only tested**
 - Two threads at once: in simulated orders, and on real threads with up to 256 MiB of state.
 - Other item types, the default block size, opening a side twice, dropping one, publishing inside
   `tasks.isolated`, and that `TripleBuffer.new` doesn't panic.
+- That a publish from `main` or `cores.each` makes no fourth copy, wherever the reader runs.
 - When a publish asks other cores for help, and that a small publish and its refresh are quick.
 
 The tests also compare the package with a plain model that keeps every version.

@@ -73,6 +73,9 @@ pub fn Frame.new(take items: List<T>, shift: BlockShift, line_items: LineItems) 
   Frame { items, version: 0, base_version: 0, changes, line_items }
 }
 
+// Returns a frame with no items, to stand in for one that's being swapped.
+pub fn Frame.empty() -> Frame<T> { Frame.new([], 0, 1) }
+
 // Returns a draft of version 1.
 pub fn Frame.first_draft(
   take items: List<T>,

@@ -179,8 +179,8 @@ pub fn publish_locks_once(edit writer: Writer<u8>) {
 }
 
 pub fn refresh_locks_once(edit reader: Reader<u8>) {
-  claim World.swap_if_newer.calls.size == 1
-  claim never uses World except [World.swap_if_newer]
+  claim World.hold_newest.calls.size == 1
+  claim never uses World except [World.hold_newest]
 
   reader.refresh(World)
 }
@@ -199,7 +199,5 @@ Host is World {
     @buffer.swap_for_spare(id, edit frame)
   }
 
-  fn swap_if_newer(edit self, id: Int, edit frame: Frozen<Frame<u8>>) -> Bool {
-    @buffer.swap_if_newer(id, edit frame)
-  }
+  fn hold_newest(edit self, id: Int) -> Frozen<Frame<u8>>? { @buffer.hold_newest(id) }
 }

@@ -48,6 +48,8 @@ pub port type TripleBuffer<T: Plain> {
   // This tells a writer or a reader that it has been passed some other buffer's port.
   id: Int,
   spare: Frozen<Frame<T>>,
+  // The reader's copy. Between refreshes, the reader has a second reference to it.
+  held: Frozen<Frame<T>>,
   unopened_writer: Writer<T>?,
   unopened_reader: Reader<T>?,
 }
@@ -65,13 +67,13 @@ pub fn TripleBuffer.new(
   shift = (block_size else line_items).bit_width() - 1
   id = Random.below(Int.max_value())
   draft = Frame.first_draft(parallel.map(initial, item => item), shift, line_items)
-  held = Frame.new(parallel.map(initial, item => item), shift, line_items)
-  reader = Reader { buffer_id: id, frame: Frozen.of(held) }
+  held = Frozen.of(Frame.new(parallel.map(initial, item => item), shift, line_items))
+  reader = Reader { buffer_id: id, frame: held, placeholder: Frozen.of(Frame<T>.empty()) }
 
   // A list of zeros has no memory until it's written to. As the spare, it gets that on all cores.
   spare = Frozen.of(Frame.new(initial, shift, line_items))
   writer = Writer { buffer_id: id, draft, item_bytes }
-  TripleBuffer { id, spare, unopened_writer: writer, unopened_reader: reader }
+  TripleBuffer { id, spare, held, unopened_writer: writer, unopened_reader: reader }
 }
 
 internal fn TripleBuffer.take_writer(edit self) -> Writer<T>? { @unopened_writer.take() }
@@ -92,24 +94,35 @@ internal fn TripleBuffer.swap_for_spare(edit self, id: Int, edit frame: Frozen<F
   true
 }
 
-// The reader's swap. It returns false if the caller belongs to another buffer.
-internal fn TripleBuffer.swap_if_newer(edit self, id: Int, edit frame: Frozen<Frame<T>>) -> Bool {
-  spec swaps = result and old @spare.version > old frame.version
+// Returns the copy for the reader to show, or none if the caller belongs to another buffer.
+// Stet may use the heap to count an isolated task's references, so only the swap claims not to.
+internal fn TripleBuffer.hold_newest(edit self, id: Int) -> Frozen<Frame<T>>? {
+  claim if id == old @id {
+    identical(result, some(@held))
+  } else {
+    result is none and identical(self, old self)
+  }
 
-  claim result == (id == old @id)
-  claim identical(@spare, if swaps { old frame } else { old @spare })
-  claim identical(frame, if swaps { old @spare } else { old frame })
+  claim never panics
+
+  if id != @id { return none }
+  @swap_if_newer()
+  @held
+}
+
+// The reader's swap.
+fn TripleBuffer.swap_if_newer(edit self) {
+  spec swaps = old @spare.version > old @held.version
+
+  claim identical(@spare, if swaps { old @held } else { old @spare })
+  claim identical(@held, if swaps { old @spare } else { old @held })
 
   // The reader never goes back, and never leaves a newer version behind.
-  claim frame.version >= old frame.version
-  claim if result { frame.version >= @spare.version }
-  claim never panics
+  claim @held.version >= old @held.version and @held.version >= @spare.version
   claim never allocates
   claim never frees
 
-  if id != @id { return false }
-  if @spare.version > frame.version { swap(edit @spare, edit frame) }
-  true
+  if @spare.version > @held.version { swap(edit @spare, edit @held) }
 }
 
 // The side that changes the state. The reader sees nothing of a change until it's published.
@@ -161,7 +174,7 @@ pub fn Writer.publish(edit self, buffer: port TripleBuffer<T>) -> ignorable Tran
 
   // Freezing moves the draft, and lets both sides read it at once. This side's reference is gone
   // before the frame can come back to be recycled, so thawing is a move too.
-  newest = Frozen.of(replace(edit @draft, Frame.new([], 0, 1)))
+  newest = Frozen.of(replace(edit @draft, Frame.empty()))
   var recycled = copy newest
   if not buffer.swap_for_spare(@buffer_id, edit recycled) {
     panic("the writer belongs to another triple buffer")
@@ -175,6 +188,8 @@ pub fn Writer.publish(edit self, buffer: port TripleBuffer<T>) -> ignorable Tran
 pub unique type Reader<T: Plain> {
   buffer_id: Int,
   frame: Frozen<Frame<T>>,
+  // An empty frame, which stands in during a swap. It's kept so that a swap needn't allocate one.
+  placeholder: Frozen<Frame<T>>,
   has_looked: Bool = false,
   changed: List<Range> = [],
 }
@@ -186,9 +201,12 @@ pub fn Reader.open(buffer: port TripleBuffer<T>) -> Reader<T> fails AlreadyOpen 
 // Moves on to the newest published version. It doesn't wait for one.
 pub fn Reader.refresh(edit self, buffer: port TripleBuffer<T>) {
   seen_version = @frame.version
-  if not buffer.swap_if_newer(@buffer_id, edit @frame) {
-    panic("the reader belongs to another triple buffer")
-  }
+
+  // The writer may recycle this frame as soon as it's swapped, and would have to copy all of it if
+  // this side still had a reference. Passing it to the swap wouldn't do, since a call from
+  // `tasks.isolated` or a worker keeps its arguments until after the lock is released.
+  @frame = @placeholder
+  @frame = buffer.hold_newest(@buffer_id) else panic("the reader belongs to another triple buffer")
 
   @changed.clear()
   if not @has_looked {

@@ -13,5 +13,5 @@ internal spec fn Reader.frame(self) -> Frame<T> { @frame.value }
 internal spec fn Reader.has_refreshed(self) -> Bool { @has_looked }
 
 internal spec fn TripleBuffer.serves(self, writer: Writer<T>, reader: Reader<T>) -> Bool {
-  writer.buffer_id == @id and reader.buffer_id == @id
+  writer.buffer_id == @id and reader.buffer_id == @id and identical(reader.frame, @held)
 }
