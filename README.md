@@ -101,8 +101,10 @@ calls, in any order, beside a plain history of every version and every write.
 - `refresh` gives it the newest version, and never an older one than before.
 - Its ranges cover every byte that differs from its last look. They're exactly the blocks written
   since then, in skipped versions too, in order and merged. The first look covers everything.
-- A write changes just the bytes that it names. After `publish`, the writer carries on from exactly
-  what it published.
+- A write changes just the bytes that it names, and `range_to_edit` lends them as they were. After
+  `publish`, the writer carries on from exactly what it published.
+- Once both sides are open, neither can be opened again. A new reader shows version 0 and no ranges.
+- The default block is the largest power of two of items that fits in 64 bytes, or else one item.
 - `publish` copies the whole state exactly when that's no larger than the missed bytes plus 128 for
   each missed range. Otherwise it reports how many items are in the blocks that the recycled copy
   missed. A claim in frame.stet adds that it changes no others, on one core or on several.
@@ -125,8 +127,8 @@ calls, in any order, beside a plain history of every version and every write.
 
 **Only tested**
 - Two threads at once: in simulated orders, and on real threads with up to 256 MiB of state.
-- Other item types, the default block size, opening a side twice, dropping one, publishing inside
-  `tasks.isolated`, and that `TripleBuffer.new` doesn't panic.
+- Other item types, opening one side twice before the other is open, dropping a side, publishing
+  inside `tasks.isolated`, and that `TripleBuffer.new` doesn't panic.
 - That a publish from `main` or `cores.each` makes no fourth copy, wherever the reader runs.
 - When a publish asks other cores for help, and that a small publish and its refresh are quick.
 

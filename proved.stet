@@ -10,7 +10,7 @@ part proofs/proved
 import ./changes { BlockShift, are_tidy, covers, touches }
 import ./frame { Frame }
 import ./section { Since }
-import ./triplebuffer { BlockSize, ItemBytes, Reader, Transfer, TripleBuffer, Writer }
+import ./triplebuffer { AlreadyOpen, BlockSize, ItemBytes, Reader, Transfer, TripleBuffer, Writer }
 
 // A write of the positions in `start..end`, which is or will be part of a version.
 pub spec data Write { version: Int, start: Int, end: Int }
@@ -54,15 +54,39 @@ spec fn with_write(writes: [Write], version: Int, start: Int, end: Int) -> [Writ
 // A block has `1 << shift` items.
 spec fn Session.shift(self) -> BlockShift { @writer.frame().changes.shift }
 
+// Whether a block is the largest that fits in a cache line, or is one item that doesn't fit.
+spec fn is_default_block(block_size: Int, item_bytes: ItemBytes) -> Bool {
+  (block_size == 1 or block_size * item_bytes <= 64) and 2 * block_size * item_bytes > 64
+}
+
 pub fn Session.new(initial: [u8], item_bytes: ItemBytes, block_size: BlockSize?) -> Session {
   claim succeeds and result.published == [initial] and result.writes.is_empty()
   claim succeeds and result.writer.items() == initial and not result.reader.has_refreshed()
   claim succeeds and result.writer.item_size() == item_bytes
-  claim succeeds and if block_size is some(size) { 1 << result.shift() == size }
+  claim succeeds and result.reader.version() == 0 and result.reader.changes().is_empty()
+  claim succeeds
+    and if block_size is some(size) {
+      1 << result.shift() == size
+    } else {
+      is_default_block(1 << result.shift(), item_bytes)
+    }
 
   var host = Host { buffer: TripleBuffer.new(initial, item_bytes, block_size) }
   (writer, reader) = with World = edit host { (Writer.open(World), Reader.open(World)) }
   Session { host, writer, reader, published: proof_only([initial]), writes: proof_only([]) }
+}
+
+// A second writer or reader would break every rule, so no sequence of calls may lead to one.
+pub fn Session.open_second_writer(edit self) {
+  claim fails AlreadyOpen.writer and identical(self, old self)
+
+  _ = with World = edit @host { Writer.open(World) }
+}
+
+pub fn Session.open_second_reader(edit self) {
+  claim fails AlreadyOpen.reader and identical(self, old self)
+
+  _ = with World = edit @host { Reader.open(World) }
 }
 
 pub fn Session.set(edit self, at: Int, item: u8) {
@@ -100,6 +124,15 @@ pub fn Session.edit_range(edit self, start: Size, items: [u8]) {
   @writer.range_to_edit(start, start + items.size).copy_from(items)
   proof write_keeps_step(before, @writer.frame(), start, start + items.size)
   @writes = proof_only(with_write(@writes, @published.size, start, start + items.size))
+}
+
+// The slice starts with the items that were there, so a caller can read them, or change just some.
+pub fn read_lent_range(edit writer: Writer<u8>, start: Size, end: Size) -> List<u8> {
+  require start <= end <= writer.items().size
+
+  claim result == (old writer).items()[start..end] and writer.items() == (old writer).items()
+
+  copy writer.range_to_edit(start, end)
 }
 
 // Whether these items have replaced those from `start` on, for the writer alone.

@@ -131,6 +131,17 @@ test "an empty state has versions, and no ranges" {
   }
 }
 
+test "a buffer works with the smallest and the largest sizes of item and block" {
+  initial = List.filled(each(0, 1, 65), u8(7))
+  with World = TripleBuffer.new(initial, each(1, 1 << 56), 1 << each(0, 56)) {
+    var writer = Writer.open(World), reader = Reader.open(World)
+    for edit item in writer.range_to_edit(0, initial.size) { item += 1 }
+    writer.publish(World)
+    reader.refresh(World)
+    expect reader.items() == List.filled(initial.size, u8(8)) and writer.items() == reader.items()
+  }
+}
+
 data Particle { x: F32, y: F32, z: F32 }
 locked port Particles = TripleBuffer<Particle>
 

@@ -12,6 +12,11 @@ internal spec fn Reader.frame(self) -> Frame<T> { @frame.value }
 
 internal spec fn Reader.has_refreshed(self) -> Bool { @has_looked }
 
+// Whether these are the buffer's only writer and reader.
 internal spec fn TripleBuffer.serves(self, writer: Writer<T>, reader: Reader<T>) -> Bool {
-  writer.buffer_id == @id and reader.buffer_id == @id and identical(reader.frame, @held)
+  writer.buffer_id == @id
+    and reader.buffer_id == @id
+    and identical(reader.frame, @held)
+    and @unopened_writer is none
+    and @unopened_reader is none
 }
