@@ -130,6 +130,7 @@ calls, in any order, beside a plain history of every version and every write.
 - Other item types, opening one side twice before the other is open, dropping a side, publishing
   inside `tasks.isolated`, and that `TripleBuffer.new` doesn't panic.
 - That a publish from `main` or `cores.each` makes no fourth copy, wherever the reader runs.
+- That a large publish doesn't keep the reader waiting for the lock.
 - When a publish asks other cores for help, and that a small publish and its refresh are quick.
 
 The tests also compare the package with a plain model that keeps every version.
