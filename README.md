@@ -60,7 +60,7 @@ Positions count items.
 
 Changes are tracked in blocks, which are a 64-byte cache line by default, so a range may include
 some neighbors of what was written. Pass `block_size: 1` to `new` for exact ranges, or any other
-power of two.
+power of two. Small blocks cost time: with 256 million of them, even a tiny publish takes 0.4 ms.
 
 **Publish from `main` or a thread of `cores.each`.** Inside a server's request, a pool's worker or
 `tasks.isolated`, Stet copies a value that's handed to other threads. The results are the same
@@ -86,7 +86,8 @@ publishes 5,000 versions in about 3.3 s, or 4.7 s on two cores, and peaks at 1,0
 three copies and the display's picture are 1,024. bench/patterns.stet times other ways of writing.
 
 - **A large publish borrows idle cores,** and so does `TripleBuffer.new`. That takes more CPU time
-  in all. To limit it, set `STET_CORES` or call `cores.at_most`.
+  in all. To limit it, set `STET_CORES` or call `cores.at_most`. Each core of a publish takes 32,768
+  blocks at a time, so a state with no more than that is copied by one.
 - **Write in ascending order where you can.** A write that begins where the last one ended costs
   one comparison to record, so `set` in a loop takes about 1 ns an item.
 
@@ -105,9 +106,9 @@ calls, in any order, beside a plain history of every version and every write.
   `publish`, the writer carries on from exactly what it published.
 - Once both sides are open, neither can be opened again. A new reader shows version 0 and no ranges.
 - The default block is the largest power of two of items that fits in 64 bytes, or else one item.
-- `publish` copies the whole state exactly when that's no larger than the missed bytes plus 128 for
-  each missed range. Otherwise it reports how many items are in the blocks that the recycled copy
-  missed. A claim in frame.stet adds that it changes no others, on one core or on several.
+- `publish` reports a full copy exactly when the state is no larger than the missed bytes plus 128
+  for each missed range. Otherwise it reports how many items are in the blocks that the recycled
+  copy missed. `Frame.catch_up`, which does the patching, changes no others, on one core or several.
 - `publish` and `refresh` each take the lock once, for a swap that neither allocates nor frees.
   Neither swaps for a caller with another buffer's id.
 - No write within the state panics, and nor does `refresh`, or `publish` for the first 2^62
@@ -123,7 +124,7 @@ calls, in any order, beside a plain history of every version and every write.
 - They say nothing of running out of memory, or of how long a call or a swap takes. The 128 is an
   estimate, from measurements.
 - They don't see the copies that Stet makes of a `Frozen`, or the memory in which it counts an
-  isolated task's references. So "copies" above means what the package's own code copies.
+  isolated task's references. So that `publish` copies no more than it reports is only tested.
 
 **Only tested**
 - Two threads at once: in simulated orders, and on real threads with up to 256 MiB of state.
