@@ -1,31 +1,37 @@
 # Notes
 
 ## Open questions about the spec
-- The spec speaks of bytes, but a simulation's state is usually numbers or records, and Stet can't
-  view bytes as another type. So the state is a list of any plain type, and a range counts items.
-  With `u8`, an item is a byte.
-- The spec doesn't say what a reader's first look reports. It has seen nothing, so that reports the
-  whole state.
-- Does the writer have to work well inside a server's request, a pool's worker or `tasks.isolated`?
-  Stet copies the state there on every publish, which breaks rule 5, so the README says to publish
-  from a plain thread. The alternative is to keep the draft in a shared value, which would make each
-  write a port call, and rule out `range_to_edit`.
+None.
 
 ## Rules that must always hold
-1. The reader sees one complete published version, byte for byte: never a mix of two, and never a
-   write that hasn't been published.
+1. The reader sees one complete published version, byte for byte, and its size too: never a mix of
+   two, and never a write that hasn't been published. A dropped item never shows again when the
+   state grows back.
 2. The reader gets the newest version, and never an older one than before.
 3. The ranges that the reader is given cover every byte that changed since its last look, including
-   changes in versions that it skipped.
+   changes in versions that it skipped. So a display that cuts or pads its picture to the reader's
+   size, and copies in the ranges, has exactly the reader's state.
 4. The writer never loses a write: after it publishes, it carries on from exactly what it published.
-5. A recycled copy is sent only the ranges that it missed, unless a full copy is cheaper.
+5. A recycled copy is sent only the ranges that it missed, cut off at the new size, unless a full
+   copy is cheaper. A change of size doesn't itself call for one. Inside a request, a worker or
+   `tasks.isolated`, a publish must be right, but may copy the whole state.
 6. Neither side holds the other up: the lock is held only to swap two pointers, and to give the
-   reader one of them.
+   reader one of them. No copy is grown, shrunk or moved while it's held. For a reader on a plain
+   thread, nothing is allocated or freed under it.
+7. Memory follows the size. Once the state is under a quarter of a copy's room, that copy gives the
+   excess back by the time it's next recycled. Overwriting never allocates.
+8. A copy seldom moves: many small appends cost, in all, in proportion to what they add, and going
+   back and forth across one size doesn't keep moving it.
 
 ## Other rules
-- An item counts as changed once it's written or passed to `range_to_edit`, even if its value stays
-  the same.
+- The state is a list of any plain type, and positions count items. With `u8`, an item is a byte.
+- The reader's first look reports the whole state, at its size then.
+- An item counts as changed once it's written, added or passed to `range_to_edit`, even if its value
+  stays the same.
+- Dropping an item isn't a write, and doesn't undo one: what's left of its block is still reported.
+- A copy's move to other memory isn't reported.
 - Publishing with no writes still makes a new version, which has no changed ranges.
+- Publishing an empty state reports a full copy, since no patch is cheaper.
 - A full copy doesn't widen the ranges that the reader is given.
 - Before its first `refresh`, the reader shows version 0 and no ranges.
 - A side that's dropped can't be opened again. A dropped writer's unpublished writes are lost, and
