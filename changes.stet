@@ -104,6 +104,34 @@ pub fn Changes.new(limit: Size, shift: BlockShift) -> Changes {
 
 fn Changes.block_count(self) -> Size { (@limit + (1 << @shift) - 1) >> @shift }
 
+// Moves the limit. Blocks that are wholly past it lose their marks, and new blocks have none.
+internal fn Changes.resize(edit self, limit: Size) {
+  proved require @is_valid()
+  claim @is_valid() and @limit == limit and @shift == old @shift
+  claim every since: Since {
+    every block: Int {
+      is_marked(@sections, since, block)
+        == (is_marked(old @sections, since, block) and block < blocks_in(limit, @shift))
+    }
+  }
+
+  claim never panics
+
+  old_end = @block_count()
+  @limit = limit
+  end = @block_count()
+  section_count = end.ceil_div(section_blocks)
+  if section_count > @sections.size {
+    @sections.grow_to(section_count, Section.new())
+  } else if end < old_end {
+    @sections.truncate(section_count)
+    kept = end % section_blocks
+    if kept > 0 {
+      @sections[section_count - 1].unmark_from(kept, min(kept + old_end - end, section_blocks))
+    }
+  }
+}
+
 // Returns how many positions each section covers. The last one may have fewer.
 internal fn Changes.section_size(self) -> Size {
   proved require @is_valid()

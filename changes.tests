@@ -115,3 +115,27 @@ test "a recycled record keeps just the marks that it's told to" {
   set.follow(set_of(200, 0, [(7, 8)]), keep)
   expect set.pairs().is_empty() and set.pairs(:base) == kept
 }
+
+test "a lower limit forgets both kinds of mark past it, and a higher one doesn't bring them back" {
+  for limit in edges {
+    var set = set_of(65_536, 0, [])
+    set.follow(set_of(65_536, 0, [(0, 65_536)]), Keep { recent: false, earlier: false })
+    set.add(63, 65_536)
+    for new_limit in [limit, 100_000] {
+      set.resize(new_limit)
+      expect set.pairs() == if limit > 63 { [(63, limit)] } else { [] }
+      expect set.pairs(:base) == if limit > 0 { [(0, limit)] } else { [] }
+    }
+
+    set.resize(0)
+    expect set == Changes.new(0, 0)
+  }
+}
+
+test "a block that the limit cuts through keeps its mark" {
+  var set = set_of(100, 4, [(30, 40)])
+  set.resize(17)
+  expect set.pairs() == [(16, 17)]
+  set.resize(16)
+  expect set == Changes.new(16, 4)
+}

@@ -114,6 +114,27 @@ internal inline fn Section.mark(edit self, at: Size, bits: u64) {
   @summary[at >> 6].recent |= u64(1) << (at & 63)
 }
 
+// Forgets both kinds of mark for the blocks from `first` on. There are none from `end` on.
+internal fn Section.unmark_from(edit self, first: Size, end: Size) {
+  proved require first < end <= section_blocks and @is_clean(:base, end, section_blocks)
+  claim every since: Since {
+    every block: Int {
+      @has(since, block) == ((old self).has(since, block) and block < first)
+    }
+  }
+
+  @keep_only(first / 64, ~(u64.max_value() <<% (first % 64)))
+  for at in first / 64 + 1..end.ceil_div(64) { @keep_only(at, 0) }
+}
+
+// Forgets the marks of one word's blocks, apart from those in `bits`.
+inline fn Section.keep_only(edit self, at: Size, bits: u64) {
+  kept = Marks { recent: @words[at].recent & bits, earlier: @words[at].earlier & bits }
+  @words[at] = kept
+  if kept.recent == 0 { @summary[at >> 6].recent &= ~(u64(1) << (at & 63)) }
+  if kept.earlier == 0 { @summary[at >> 6].earlier &= ~(u64(1) << (at & 63)) }
+}
+
 // Starts the version after `newest`'s, whose recent marks join those that are kept from this one.
 pub simd fn Section.follow(edit self, newest: Section, keep: Keep) {
   claim @follows(old self, newest, keep)
