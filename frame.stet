@@ -4,12 +4,15 @@
 // older version, the "base", which stays the same for as long as the reader holds on to it. Those
 // are the only two versions that anyone can ask for the changes since. So two sets of ranges are
 // all the history that's needed, however far behind the reader falls.
+//
+// The copies may differ in size, and each records only the blocks that it has. That loses nothing,
+// since a block that was dropped can only come back by being written.
 
 part proofs/frame
 
 import parallel
 import ./changes {
-  BlockShift, Changes, Range, are_tidy, covers, is_marked, section_bounds, touches,
+  BlockShift, Changes, Range, are_tidy, blocks_in, covers, is_marked, section_bounds, touches,
 }
 import ./copier { Plan, Transfer, costs_a_full_copy, patch_section }
 import ./prefetch { ItemBytes, LineItems, prefetch_range }
@@ -34,6 +37,10 @@ pub type Frame<T: Plain> {
 }
   claim @changes.is_valid() and @changes.limit == @items.size
   claim @run_start <= @run_end <= @items.size
+
+pub spec fn Frame.has_block(self, block: Int) -> Bool {
+  0 <= block < blocks_in(@items.size, @changes.shift)
+}
 
 // Whether the frame has a record that a block was written, in its marks or in its pending run.
 pub spec fn Frame.records(self, since: Since, block: Int) -> Bool {
@@ -87,12 +94,32 @@ pub fn Frame.first_draft(
   draft
 }
 
-// This is the writer's only way to change a draft's items, so no change goes unrecorded.
+// This is the writer's only way to overwrite a draft's items, so no change goes unrecorded.
 pub inline fn Frame.range_to_edit(edit self, start: Size, end: Size) -> edit [T] {
   require start <= end <= @items.size
 
   @record(start, end)
   @items[start..end]
+}
+
+// Adds copies of `filler`, which count as written.
+pub fn Frame.grow_to(edit self, size: Size, filler: T) {
+  require size >= @items.size
+
+  start = @items.size
+  @items.grow_to(size, filler)
+  @changes.resize(size)
+  @record(start, size)
+}
+
+// Drops the items from `size` on.
+pub fn Frame.truncate(edit self, size: Size) {
+  require size <= @items.size
+
+  // The run is marked, and not cut short, since a dropped item's block may still be partly there.
+  if @run_end > size { @finish() }
+  @items.truncate(size)
+  @changes.resize(size)
 }
 
 inline fn Frame.record(edit self, start: Size, end: Size) {
@@ -167,7 +194,7 @@ fn Frame.since(self, version: Int) -> Since {
 
 // Turns a recycled copy into a draft of the version after `newest`.
 pub fn Frame.catch_up(edit self, newest: Frame<T>, item_bytes: ItemBytes) -> Transfer {
-  require newest.items.size == @items.size and newest.changes.shift == @changes.shift
+  require newest.changes.shift == @changes.shift
 
   spec missed = newest.since(old @version)
 
@@ -178,9 +205,9 @@ pub fn Frame.catch_up(edit self, newest: Frame<T>, item_bytes: ItemBytes) -> Tra
   // What has changed since the new base is what `newest` changed, and what this copy knew of.
   claim if newest.is_finished() and (old self).is_finished() {
     every block: Int {
+      was_known = @has_block(block) and (old self).records_after(@base_version, block)
       not @records(:previous, block)
-        and @records(:base, block)
-          == (newest.records(:previous, block) or (old self).records_after(@base_version, block))
+        and @records(:base, block) == (newest.records(:previous, block) or was_known)
     }
   }
 
@@ -189,14 +216,16 @@ pub fn Frame.catch_up(edit self, newest: Frame<T>, item_bytes: ItemBytes) -> Tra
     count == newest.changes.position_count(missed, 0, @items.size)
   }
 
-  // A full copy takes every item. A patch takes those in the missed blocks, and no others.
+  // A full copy takes every item. A patch takes those in the missed blocks, and those that the copy
+  // was too short for, and no others.
   claim every at in 0..@items.size {
-    is_sent = result is :copied_whole or newest.changes.has(missed, at)
+    is_sent = result is :copied_whole or newest.changes.has(missed, at) or at >= old @items.size
     identical(@items[at], if is_sent { newest.items[at] } else { (old @items)[at] })
   }
 
   since = newest.since(@version)
-  plan = Plan.new(newest.changes, since, @items.size, item_bytes)
+  plan = Plan.new(newest.changes, since, newest.items.size, item_bytes)
+  @match_size(newest.items)
 
   // The new base is the third copy, which is neither this one nor `newest`.
   base_version = if since is :previous { newest.base_version } else { newest.version - 1 }
@@ -209,6 +238,16 @@ pub fn Frame.catch_up(edit self, newest: Frame<T>, item_bytes: ItemBytes) -> Tra
   @base_version = base_version
   @version = newest.version + 1
   if plan.is_whole { :copied_whole } else { :patched(item_count) }
+}
+
+// Cuts a recycled copy to the size of `newest`, or adds the items that it's too short for.
+inline fn Frame.match_size(edit self, newest: [T]) {
+  if newest.size > @items.size {
+    @items.extend(newest[@items.size..])
+    @changes.resize(newest.size)
+  } else if newest.size < @items.size {
+    @truncate(newest.size)
+  }
 }
 
 // Updates an older copy's items and marks, and returns how many items were copied.

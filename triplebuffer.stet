@@ -168,6 +168,11 @@ pub inline fn Writer.write(edit self, start: Size, items: [T]) {
   @range_to_edit(start, start + items.size).copy_from(items)
 }
 
+// Drops items from the end, or adds copies of `filler` there, which count as written.
+pub fn Writer.resize(edit self, size: Size, filler: T) {
+  if size > @items().size { @draft.grow_to(size, filler) } else { @draft.truncate(size) }
+}
+
 // Makes the state so far the newest version, and brings a recycled copy up to date to carry on in.
 pub fn Writer.publish(edit self, buffer: port TripleBuffer<T>) -> ignorable Transfer {
   @draft.finish()
@@ -218,8 +223,8 @@ pub fn Reader.refresh(edit self, buffer: port TripleBuffer<T>) {
 }
 
 // Returns ranges that cover everything written between the last two calls of `refresh`, in skipped
-// versions too. They're in order, and don't touch. After the first call, they cover the whole
-// state.
+// versions too, cut off at the size of `items`. They're in order, and don't touch. After the first
+// call, they cover the whole state.
 pub fn Reader.changes(self) -> [Range] { @changed }
 
 pub fn Reader.items(self) -> [T] { @frame.items }

@@ -4,8 +4,16 @@ import triplebuffer { BlockSize, Reader, Transfer, TripleBuffer, Writer }
 
 locked port World = TripleBuffer<u8>
 
-type Step = write(u16, u8, u8) | set(u16, u8) | set_rows(u16, u8, i8, u8) | publish | refresh
+type Step =
+  | write(u16, u8, u8)
+  | set(u16, u8)
+  | set_rows(u16, u8, i8, u8)
+  | resize(u16, u8)
+  | resize_by(i8, u8)
+  | publish
+  | refresh
 
+// `is_written` is as long as the state has ever been, since dropping an item doesn't undo a write.
 type Version { items: List<u8>, is_written: List<Bool> }
 
 type Model { draft: Version, published: List<Version>, seen: Int? = none, spare: Int = 0 }
@@ -15,22 +23,31 @@ fn Model.new(items: [u8]) -> Model {
   Model { draft: first, published: [first] }
 }
 
+fn Model.published_size(self) -> Size { @published[@published.size - 1].items.size }
+
 fn Model.write(edit self, start: Int, end: Int, value: u8) {
   @draft.items[start..end].fill(value)
   @draft.is_written[start..end].fill(true)
 }
 
+fn Model.resize(edit self, size: Size, filler: u8) {
+  start = @draft.items.size
+  @draft.items.truncate(size)
+  @draft.items.grow_to(size, filler)
+  @draft.is_written.grow_to(size, false)
+  if size > start { @write(start, size, filler) }
+}
+
 // Returns which positions are in a block that a later version than `known` wrote to.
 fn Model.missed_by(self, known: Int, block_size: Size) -> List<Bool> {
-  size = @draft.items.size
-  var is_due = List.filled(size.ceil_div(block_size), false)
+  var is_due = List.filled(@draft.is_written.size.ceil_div(block_size), false)
   for version in @published[known + 1..] {
     for at, is_written in version.is_written {
       if is_written { is_due[at / block_size] = true }
     }
   }
 
-  List.filled_by(size, at => is_due[at / block_size])
+  List.filled_by(@published_size(), at => is_due[at / block_size])
 }
 
 // Publishes the draft, and returns how the spare copy has to be brought up to date.
@@ -55,7 +72,7 @@ fn Model.refresh(edit self, block_size: Size) -> List<Bool> {
   is_due = if @seen is some(seen) {
     @missed_by(seen, block_size)
   } else {
-    List.filled(@draft.items.size, true)
+    List.filled(@published_size(), true)
   }
 
   held = @seen else 0
@@ -76,8 +93,8 @@ fn covered(reader: Reader<u8>) -> List<Bool> {
   is_covered
 }
 
-fn compare(size: Size, block_size: BlockSize, steps: [Step]) {
-  initial = List.filled_by(size, at => u8(at % 251))
+fn compare(first_size: Size, block_size: BlockSize, steps: [Step]) {
+  initial = List.filled_by(first_size, at => u8(at % 251))
 
   // On a small state, the true item size mostly leads to full copies, which would hide a bad patch.
   // The false one leads to patches.
@@ -86,9 +103,12 @@ fn compare(size: Size, block_size: BlockSize, steps: [Step]) {
     var writer = Writer.open(World), reader = Reader.open(World), model = Model.new(initial)
 
     // A display that starts blank, and only ever redraws the ranges that it's given.
-    var screen = List.filled(size, u8(255))
+    var screen = List<u8>()
     for step in steps {
+      size = model.draft.items.size
       match step {
+        // An empty state has no position to name.
+        :write(_, _, _) | :set(_, _) | :set_rows(_, _, _, _) if size == 0 => {}
         :write(position, length, value) => {
           start = Int(position) % size
           end = min(start + Int(length), size)
@@ -109,12 +129,24 @@ fn compare(size: Size, block_size: BlockSize, steps: [Step]) {
             }
           }
         }
+        :resize(drawn, filler) => {
+          new_size = Int(drawn) % (2 * first_size + 10)
+          writer.resize(new_size, filler)
+          model.resize(new_size, filler)
+        }
+        :resize_by(added, filler) => {
+          new_size = max(size + Int(added), 0)
+          writer.resize(new_size, filler)
+          model.resize(new_size, filler)
+        }
         :publish => {
           expect writer.publish(World) == model.publish(block_size, item_bytes)
         }
         :refresh => {
           reader.refresh(World)
           expect covered(reader) == model.refresh(block_size)
+          screen.truncate(reader.items().size)
+          screen.grow_to(reader.items().size, 255)
           for range in reader.changes() {
             screen[range.start..range.end].copy_from(reader.items()[range.start..range.end])
           }
@@ -130,7 +162,7 @@ fn compare(size: Size, block_size: BlockSize, steps: [Step]) {
   }
 }
 
-type SmallSize = Int where 1 <= it <= 700
+type SmallSize = Int where 0 <= it <= 700
 type Shift = Int where 0 <= it <= 7
 
 test "it agrees with a list of every version" (size: SmallSize, shift: Shift, steps: List<Step>) {
@@ -176,4 +208,41 @@ test "it agrees on a state of several sections" {
 
 test "it agrees when a block is far larger than the state" (steps: List<Step>) {
   compare(100, 1 << each(20, 41, 56), steps)
+}
+
+// Returns a step for the writer, which often changes the size.
+fn sizing_step(edit rng: random.Rng, position: u16) -> Step {
+  value = u8(rng.below(256))
+  match rng.below(6) {
+    0 | 1 => :publish
+    2 => :set(position, value)
+    3 => :write(position, u8(rng.below(256)), value)
+    4 => :resize(position, value)
+    else => :resize_by(i8(rng.below(255) - 127), value)
+  }
+}
+
+test "it agrees over long runs in which the size keeps changing" {
+  refresh_one_in = each(2, 8, 60)
+  var rng = random.new(u64(refresh_one_in))
+  steps = List.filled_by(600, _ => {
+    if rng.below(refresh_one_in) == 0 { return Step.refresh }
+    position = u16(rng.below(1 << 16))
+    sizing_step(edit rng, position)
+  })
+
+  compare(each(0, 1000), each(1, 16), steps)
+}
+
+test "it agrees when the size goes back and forth across the edges of sections" {
+  set_time_limit(120s)
+  block_size = each(1, 2)
+  var rng = random.new(u64(block_size))
+  steps = List.filled_by(100, _ => {
+    if rng.below(6) == 0 { return Step.refresh }
+    position = u16.wrap(32_768 * rng.below(3) + rng.below(200) - 100)
+    sizing_step(edit rng, position)
+  })
+
+  compare(65_601, block_size, steps)
 }
