@@ -112,6 +112,14 @@ pub fn Frame.grow_to(edit self, size: Size, filler: T) {
   @record(start, size)
 }
 
+// Adds items, which count as written.
+pub fn Frame.append(edit self, items: [T]) {
+  start = @items.size
+  @items.extend(items)
+  @changes.resize(@items.size)
+  @record(start, @items.size)
+}
+
 // Drops the items from `size` on.
 pub fn Frame.truncate(edit self, size: Size) {
   require size <= @items.size

@@ -173,6 +173,20 @@ pub fn Writer.resize(edit self, size: Size, filler: T) {
   if size > @items().size { @draft.grow_to(size, filler) } else { @draft.truncate(size) }
 }
 
+// Adds items at the end, which count as written.
+pub fn Writer.append(edit self, items: [T]) { @draft.append(items) }
+
+// Removes an item and returns it. The last item moves into the gap, which counts as a write there.
+pub fn Writer.remove(edit self, at: Int) -> ignorable T {
+  require 0 <= at < @items().size
+
+  removed = @items()[at]
+  last = @items().size - 1
+  if at < last { @set(at, @items()[last]) }
+  @draft.truncate(last)
+  removed
+}
+
 // Makes the state so far the newest version, and brings a recycled copy up to date to carry on in.
 pub fn Writer.publish(edit self, buffer: port TripleBuffer<T>) -> ignorable Transfer {
   @draft.finish()

@@ -10,6 +10,8 @@ type Step =
   | set_rows(u16, u8, i8, u8)
   | resize(u16, u8)
   | resize_by(i8, u8)
+  | append(u8, u8)
+  | remove(u16)
   | publish
   | refresh
 
@@ -36,6 +38,12 @@ fn Model.resize(edit self, size: Size, filler: u8) {
   @draft.items.grow_to(size, filler)
   @draft.is_written.grow_to(size, false)
   if size > start { @write(start, size, filler) }
+}
+
+fn Model.remove(edit self, at: Size) -> u8 {
+  removed = @draft.items.swap_remove(at)
+  if at < @draft.items.size { @draft.is_written[at] = true }
+  removed
 }
 
 // Returns which positions are in a block that a later version than `known` wrote to.
@@ -108,7 +116,7 @@ fn compare(first_size: Size, block_size: BlockSize, steps: [Step]) {
       size = model.draft.items.size
       match step {
         // An empty state has no position to name.
-        :write(_, _, _) | :set(_, _) | :set_rows(_, _, _, _) if size == 0 => {}
+        :write(_, _, _) | :set(_, _) | :set_rows(_, _, _, _) | :remove(_) if size == 0 => {}
         :write(position, length, value) => {
           start = Int(position) % size
           end = min(start + Int(length), size)
@@ -138,6 +146,15 @@ fn compare(first_size: Size, block_size: BlockSize, steps: [Step]) {
           new_size = max(size + Int(added), 0)
           writer.resize(new_size, filler)
           model.resize(new_size, filler)
+        }
+        :append(count, first) => {
+          items = List.filled_by(count, n => first +% u8(n))
+          writer.append(items)
+          for n, item in items { model.resize(size + n + 1, item) }
+        }
+        :remove(from_end) => {
+          at = size - 1 - Int(from_end) % size
+          expect writer.remove(at) == model.remove(at)
         }
         :publish => {
           expect writer.publish(World) == model.publish(block_size, item_bytes)
@@ -213,11 +230,13 @@ test "it agrees when a block is far larger than the state" (steps: List<Step>) {
 // Returns a step for the writer, which often changes the size.
 fn sizing_step(edit rng: random.Rng, position: u16) -> Step {
   value = u8(rng.below(256))
-  match rng.below(6) {
+  match rng.below(8) {
     0 | 1 => :publish
     2 => :set(position, value)
     3 => :write(position, u8(rng.below(256)), value)
     4 => :resize(position, value)
+    5 => :append(u8(rng.below(256)), value)
+    6 => :remove(if rng.below(2) == 0 { 0 } else { position })
     else => :resize_by(i8(rng.below(255) - 127), value)
   }
 }

@@ -24,6 +24,42 @@ fn look(edit reader: Reader<u8>) -> List<(Int, Int)> {
   reader.changes().map(range => (Int(range.start), Int(range.end)))
 }
 
+test "the reader's size changes only at a refresh that follows a publish" {
+  with World = buffer_of([1, 2, 3], block_size: 1) {
+    var writer = Writer.open(World), reader = open_reader()
+    writer.append([4, 5])
+    expect writer.items() == [1, 2, 3, 4, 5]
+    expect look(edit reader).is_empty() and reader.items() == [1, 2, 3]
+    writer.publish(World)
+    expect reader.items() == [1, 2, 3]
+    expect look(edit reader) == [(3, 5)] and reader.items() == [1, 2, 3, 4, 5]
+  }
+}
+
+test "removing moves the last item into the gap, and removing the last writes nothing" {
+  with World = buffer_of([10, 20, 30, 40, 50], block_size: 1) {
+    var writer = Writer.open(World), reader = open_reader()
+    expect writer.remove(1) == 20
+    writer.publish(World)
+    expect look(edit reader) == [(1, 2)] and reader.items() == [10, 50, 30, 40]
+    expect writer.remove(3) == 40
+    writer.publish(World)
+    expect look(edit reader).is_empty() and reader.items() == [10, 50, 30]
+  }
+}
+
+test "appended items are patched and reported in whole blocks" {
+  with World = buffer_of(bytes_of(4096, 7)) {
+    var writer = Writer.open(World), reader = open_reader()
+    writer.append(bytes_of(100, 1))
+    expect writer.publish(World) == :patched(100)
+    expect look(edit reader) == [(4096, 4196)]
+    writer.append(bytes_of(100, 2))
+    expect writer.publish(World) == :patched(200)
+    expect look(edit reader) == [(4160, 4296)]
+  }
+}
+
 test "dropped items don't show again when the state grows back, in two versions or in one" {
   version_count = each(2, 1)
   with World = buffer_of(bytes_of(4096, 7)) {
@@ -83,6 +119,7 @@ test "a call that leaves the size as it is changes nothing" {
   with World = buffer_of(bytes_of(1000, 7)) {
     var writer = Writer.open(World), reader = open_reader()
     writer.resize(1000, 0)
+    writer.append([])
     expect writer.publish(World) == :patched(0)
     expect look(edit reader).is_empty() and reader.items() == bytes_of(1000, 7)
   }
@@ -103,11 +140,15 @@ fn panics_at_size(size: Size, call: concurrent fn(edit Writer<u8>)) -> Bool {
 }
 
 test "a position is checked against the current size" {
-  sim.allow_panics(4)
+  sim.allow_panics(7)
   expect not panics_at_size(5, (edit writer) => writer.set(4, 1))
   expect not panics_at_size(20, (edit writer) => writer.set(19, 1))
   expect panics_at_size(5, (edit writer) => writer.set(5, 1))
   expect panics_at_size(20, (edit writer) => writer.set(20, 1))
   expect panics_at_size(5, (edit writer) => writer.write(4, [1, 2]))
   expect panics_at_size(5, (edit writer) => writer.range_to_edit(0, 6).fill(1))
+  expect not panics_at_size(5, (edit writer) => { writer.remove(4) })
+  expect panics_at_size(5, (edit writer) => { writer.remove(5) })
+  expect panics_at_size(5, (edit writer) => { writer.remove(-1) })
+  expect panics_at_size(0, (edit writer) => { writer.remove(0) })
 }
