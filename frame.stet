@@ -23,6 +23,8 @@ const rows_ahead = 4
 
 pub type Frame<T: Plain> {
   pub readonly items: List<T>,
+  // How many items there's memory for, which a List doesn't say.
+  room: Size,
   // In the writer's draft, this is the version that it will be published as.
   pub readonly version: Int,
   pub readonly base_version: Int,
@@ -36,7 +38,7 @@ pub type Frame<T: Plain> {
   line_items: LineItems,
 }
   claim @changes.is_valid() and @changes.limit == @items.size
-  claim @run_start <= @run_end <= @items.size
+  claim @run_start <= @run_end <= @items.size <= @room
 
 pub spec fn Frame.has_block(self, block: Int) -> Bool {
   0 <= block < blocks_in(@items.size, @changes.shift)
@@ -77,7 +79,7 @@ pub fn Frame.new(take items: List<T>, shift: BlockShift, line_items: LineItems) 
   }
 
   changes = Changes.new(items.size, shift)
-  Frame { items, version: 0, base_version: 0, changes, line_items }
+  Frame { room: items.size, items, version: 0, base_version: 0, changes, line_items }
 }
 
 // Returns a frame with no items, to stand in for one that's being swapped.
@@ -107,6 +109,7 @@ pub fn Frame.grow_to(edit self, size: Size, filler: T) {
   require size >= @items.size
 
   start = @items.size
+  @make_room(size)
   @items.grow_to(size, filler)
   @changes.resize(size)
   @record(start, size)
@@ -115,12 +118,20 @@ pub fn Frame.grow_to(edit self, size: Size, filler: T) {
 // Adds items, which count as written.
 pub fn Frame.append(edit self, items: [T]) {
   start = @items.size
+  @make_room(start + items.size)
   @items.extend(items)
   @changes.resize(@items.size)
   @record(start, @items.size)
 }
 
-// Drops the items from `size` on.
+// The room at least doubles, so that many small appends cost in proportion to what they add.
+inline fn Frame.make_room(edit self, size: Size) {
+  if size <= @room { return }
+  @room = max(size, 2 * @room)
+  @items.reserve_exact(@room - @items.size)
+}
+
+// Drops the items from `size` on. Their room is kept at least until the copy is recycled.
 pub fn Frame.truncate(edit self, size: Size) {
   require size <= @items.size
 
@@ -210,6 +221,11 @@ pub fn Frame.catch_up(edit self, newest: Frame<T>, item_bytes: ItemBytes) -> Tra
   claim @base_version == if missed is :previous { newest.base_version } else { newest.version - 1 }
   claim @changes.shift == newest.changes.shift
 
+  // A copy keeps at most four times the room that it needs. Otherwise it only moves if it's full.
+  claim @room <= 4 * @items.size
+  claim if @items.size <= old @room <= 4 * @items.size { @room == old @room }
+  claim if @room > old @room { @room >= 2 * old @room }
+
   // What has changed since the new base is what `newest` changed, and what this copy knew of.
   claim if newest.is_finished() and (old self).is_finished() {
     every block: Int {
@@ -251,10 +267,18 @@ pub fn Frame.catch_up(edit self, newest: Frame<T>, item_bytes: ItemBytes) -> Tra
 // Cuts a recycled copy to the size of `newest`, or adds the items that it's too short for.
 inline fn Frame.match_size(edit self, newest: [T]) {
   if newest.size > @items.size {
+    @make_room(newest.size)
     @items.extend(newest[@items.size..])
     @changes.resize(newest.size)
   } else if newest.size < @items.size {
     @truncate(newest.size)
+  }
+
+  // Even a copy of the right size may have grown and shrunk again while it was the draft.
+  if 4 * newest.size < @room {
+    @items.shrink_to_fit()
+    @changes.sections.shrink_to_fit()
+    @room = newest.size
   }
 }
 

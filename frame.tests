@@ -1,3 +1,6 @@
+import runtime
+import tasks
+
 const size = 20
 
 // With items this large, patching is always cheaper than a full copy.
@@ -46,4 +49,29 @@ test "catching up leaves alone what the copy didn't miss" {
   newest.finish()
   expect stale.catch_up(newest, item_bytes) == :patched(2)
   expect stale.items == [7, 2, 2, 7]
+}
+
+fn memory_left() -> Int {
+  runtime.read(:memory_left) else panic("there's no limit on memory")
+}
+
+// Returns how many bytes a copy holds once it has been recycled for a state of another size.
+fn bytes_held(first_size: Size, new_size: Size) -> Int {
+  tasks.isolated(limits: tasks.Limits { memory: 1 << 30 }, () => {
+    newest = Frame.first_draft(List.filled(new_size, u8(1)), 0, 1)
+    at_start = memory_left()
+    var stale = Frame.new(List.filled(first_size, u8(1)), 0, 1)
+    _ = stale.catch_up(newest, 1)
+    held = at_start - memory_left()
+    expect stale.items == newest.items
+    held
+  })
+}
+
+test "a recycled copy gives back the room for items and for marks, just when it's under a quarter" {
+  quarter = 1 << 18
+  expect bytes_held(4 * quarter, quarter) == bytes_held(4 * quarter, 4 * quarter)
+  for small in [quarter - 1, 4096, 0] {
+    expect bytes_held(4 * quarter, small) <= bytes_held(small, small)
+  }
 }

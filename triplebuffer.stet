@@ -211,6 +211,8 @@ pub unique type Reader<T: Plain> {
   placeholder: Frozen<Frame<T>>,
   has_looked: Bool = false,
   changed: List<Range> = [],
+  // The size of the largest state whose ranges `changed` may still have room for.
+  largest_size: Size = 0,
 }
 
 pub fn Reader.open(buffer: port TripleBuffer<T>) -> Reader<T> fails AlreadyOpen {
@@ -227,12 +229,24 @@ pub fn Reader.refresh(edit self, buffer: port TripleBuffer<T>) {
   @frame = @placeholder
   @frame = buffer.hold_newest(@buffer_id) else panic("the reader belongs to another triple buffer")
 
-  @changed.clear()
+  @clear_changes()
   if not @has_looked {
     @has_looked = true
     if not @frame.items.is_empty() { @changed.push(Range { start: 0, end: @frame.items.size }) }
   } else if @frame.version > seen_version {
     @frame.list_changes_since(seen_version, edit @changed)
+  }
+}
+
+// Empties the list of ranges. Like a copy, it gives its memory back once the state is much smaller.
+inline fn Reader.clear_changes(edit self) {
+  size = @frame.items.size
+  if 4 * size < @largest_size {
+    @changed = []
+    @largest_size = size
+  } else {
+    @changed.clear()
+    @largest_size = max(@largest_size, size)
   }
 }
 

@@ -23,3 +23,51 @@ test "no call makes a new copy of the state, in any order of calls" (steps: List
     }
   }
 }
+
+fn show(edit writer: Writer<u8>, edit reader: Reader<u8>) {
+  writer.publish(World)
+  reader.refresh(World)
+}
+
+test "many small appends allocate in proportion to what they add" {
+  with World = TripleBuffer.new(List<u8>(), item_bytes: 1) {
+    var writer = Writer.open(World)
+    writer.append([1])  // This makes the record of changes.
+    allocated = sim.bytes_allocated(() => {
+      for _ in 1..size { writer.append([1]) }
+    })
+
+    expect allocated <= 2 * size
+  }
+}
+
+// The sizes are about a room's edge and a quarter of it, or as far apart as a room allows.
+test "going back and forth between two sizes doesn't keep moving a copy" {
+  large = 8 * size
+  (one, other) = each((large, large + 1), (large / 4 - 1, large / 4), (large / 4, large))
+  with World = TripleBuffer.new(List.filled(large, u8(0)), item_bytes: 1) {
+    var writer = Writer.open(World), reader = Reader.open(World)
+    for round in 0..24 {
+      allocated = sim.bytes_allocated(() => {
+        writer.resize(if round % 2 == 0 { one } else { other }, 1)
+        show(edit writer, edit reader)
+      })
+
+      // By then, each of the three copies has been recycled at both sizes.
+      if round >= 6 { expect allocated < size }
+    }
+  }
+}
+
+test "emptying the state and filling it again within a version moves nothing" {
+  with World = TripleBuffer.new(List.filled(size, u8(0)), item_bytes: 1) {
+    var writer = Writer.open(World), reader = Reader.open(World)
+    allocated = sim.bytes_allocated(() => {
+      writer.resize(0, 1)
+      writer.resize(size, 1)
+      show(edit writer, edit reader)
+    })
+
+    expect allocated < size
+  }
+}
