@@ -33,11 +33,11 @@ test "many small appends allocate in proportion to what they add" {
   with World = TripleBuffer.new(List<u8>(), item_bytes: 1) {
     var writer = Writer.open(World)
     writer.append([1])  // This makes the record of changes.
-    allocated = sim.bytes_allocated(() => {
-      for _ in 1..size { writer.append([1]) }
-    })
+    allocated = List.filled_by(size - 1, _ => sim.bytes_allocated(() => writer.append([1])))
+    expect allocated.sum() <= 2 * size
 
-    expect allocated <= 2 * size
+    // A move is only charged for the room that it adds, so the moves are counted too.
+    expect allocated.count(byte_count => byte_count > 0) <= size.bit_width()
   }
 }
 
