@@ -241,15 +241,16 @@ pub fn Frame.catch_up(edit self, newest: Frame<T>, item_bytes: ItemBytes) -> Tra
   }
 
   // A full copy takes every item. A patch takes those in the missed blocks, and those that the copy
-  // was too short for, and no others.
+  // was too short for. It takes no others, unless the copy has moved to a larger room.
   claim every at in 0..@items.size {
     is_sent = result is :copied_whole or newest.changes.has(missed, at) or at >= old @items.size
     identical(@items[at], if is_sent { newest.items[at] } else { (old @items)[at] })
+      or @room > old @room and identical(@items[at], newest.items[at])
   }
 
   since = newest.since(@version)
   plan = Plan.new(newest.changes, since, newest.items.size, item_bytes)
-  @match_size(newest.items)
+  @match_size(newest.items, plan)
 
   // The new base is the third copy, which is neither this one nor `newest`.
   base_version = if since is :previous { newest.base_version } else { newest.version - 1 }
@@ -265,12 +266,22 @@ pub fn Frame.catch_up(edit self, newest: Frame<T>, item_bytes: ItemBytes) -> Tra
 }
 
 // Cuts a recycled copy to the size of `newest`, or adds the items that it's too short for.
-inline fn Frame.match_size(edit self, newest: [T]) {
-  if newest.size > @items.size {
-    @make_room(newest.size)
-    @items.extend(newest[@items.size..])
+inline fn Frame.match_size(edit self, newest: [T], plan: Plan) {
+  size = @items.size
+  if newest.size > size {
+    // Only one core can lengthen a list. So a large copy that has to move, and will fill its new
+    // room, is made afresh on all of them.
+    if plan.is_worth_sharing and newest.size >= 2 * @room {
+      @items = []  // This frees the old room first.
+      @items = parallel.map(newest, item => item)
+      @room = newest.size
+    } else {
+      @make_room(newest.size)
+      @items.extend(newest[size..])
+    }
+
     @changes.resize(newest.size)
-  } else if newest.size < @items.size {
+  } else if newest.size < size {
     @truncate(newest.size)
   }
 

@@ -152,3 +152,17 @@ test "a position is checked against the current size" {
   expect panics_at_size(5, (edit writer) => { writer.remove(-1) })
   expect panics_at_size(0, (edit writer) => { writer.remove(0) })
 }
+
+test "a large growth, which other cores help with, is reported like any other" {
+  set_time_limit(120s)
+  (kept, size) = (each(1 << 10, 3 << 20), 11 << 19)
+  with World = buffer_of(bytes_of(kept, 7)) {
+    var writer = Writer.open(World), reader = open_reader()
+    writer.resize(size, 9)
+    for _ in 0..2 {
+      expect writer.publish(World) == :patched(size - kept)
+      expect writer.items() == bytes_of(kept, 7) + bytes_of(size - kept, 9)
+      reader.refresh(World)
+    }
+  }
+}
