@@ -6,13 +6,25 @@ import triplebuffer { Reader, TripleBuffer, Writer }
 
 locked port World = TripleBuffer<u8>
 
-data Run { size: Size, last_version: Int, max_writes: Int = 20 }
+data Run { size: Size, last_version: Int, max_writes: Int = 20, is_resized: Bool = false }
 data Broken { rule: Text }
+
+// If the size changes, it wavers from each version to the next, and jumps at every 100th.
+fn Run.size_at(self, version: Int) -> Size {
+  if not @is_resized { return @size }
+  var jumps = random.new(u64(version / 100))
+  (@size >> jumps.below(8)) + version * 37 % 300
+}
+
+fn resize(edit items: List<u8>, size: Size, filler: u8) {
+  items.truncate(size)
+  items.grow_to(size, filler)
+}
 
 // The writes of each version follow from its number, so the reader can work them out for itself.
 // Every 500th version overwrites the whole state.
 fn each_write(version: Int, run: Run, write: fn(Size, Size, u8)) {
-  size = run.size
+  size = run.size_at(version)
   var rng = random.new(u64(version))
   if version % 500 == 0 { write(0, size, u8(rng.below(256))) }
   for _ in 0..rng.below(run.max_writes) {
@@ -24,6 +36,7 @@ fn each_write(version: Int, run: Run, write: fn(Size, Size, u8)) {
 fn write_versions(run: Run) {
   var writer = Writer.open(World)
   for version in 1..=run.last_version {
+    writer.resize(run.size_at(version), u8.wrap(version))
     each_write(version, run, (start, end, value) => writer.range_to_edit(start, end).fill(value))
     writer.publish(World)
   }
@@ -39,9 +52,11 @@ fn read_versions(run: Run) {
     if reader.changes().is_empty() and reader.version() == seen_version { continue }
 
     for version in seen_version + 1..=reader.version() {
+      resize(edit expected, run.size_at(version), u8.wrap(version))
       each_write(version, run, (start, end, value) => expected[start..end].fill(value))
     }
 
+    resize(edit screen, reader.items().size, 255)
     for range in reader.changes() {
       screen[range.start..range.end].copy_from(reader.items()[range.start..range.end])
     }
@@ -113,6 +128,8 @@ fn main() {
     Run { size: 256 << 20, last_version: 3000 },
     // These patches are large enough for other cores to help with.
     Run { size: (64 << 20) + 77, last_version: 1200, max_writes: 10_000 },
+    Run { size: 20_001, last_version: 200_000, is_resized: true },
+    Run { size: 64 << 20, last_version: 5000, is_resized: true },
   ] {
     with World = zeros(run.size) {
       cores.each(2, core => if core == 0 { write_versions(run) } else { read_versions(run) })

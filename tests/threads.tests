@@ -28,11 +28,13 @@ fn write_versions() {
   }
 }
 
-fn look(edit reader: Reader<Int>, edit screen: [Int]) {
+fn look(edit reader: Reader<Int>, edit screen: List<Int>, expected_at: fn(Int) -> List<Int>) {
   seen_version = reader.version()
   reader.refresh(World)
   expect reader.version() >= seen_version
-  expect reader.items() == state_at(reader.version())
+  expect reader.items() == expected_at(reader.version())
+  screen.truncate(reader.items().size)
+  screen.grow_to(reader.items().size, -1)
   for range in reader.changes() {
     screen[range.start..range.end].copy_from(reader.items()[range.start..range.end])
   }
@@ -40,9 +42,9 @@ fn look(edit reader: Reader<Int>, edit screen: [Int]) {
   expect screen == reader.items()
 }
 
-fn read_versions() {
-  var reader = Reader.open(World), screen = List.filled(size, -1)
-  for _ in 0..last_version { look(edit reader, edit screen) }
+fn read_versions(expected_at: fn(Int) -> List<Int>) {
+  var reader = Reader.open(World), screen = List<Int>()
+  for _ in 0..last_version { look(edit reader, edit screen, expected_at) }
 }
 
 test "the reader sees whole versions in order, however the two sides interleave" {
@@ -52,7 +54,7 @@ test "the reader sees whole versions in order, however the two sides interleave"
       _ = cores.map([true, false], is_writer => if is_writer {
         write_versions()
       } else {
-        read_versions()
+        read_versions(state_at)
       })
     })
   }
@@ -67,6 +69,45 @@ test "when several cores try to open the writer, just one gets it" {
       })
 
       expect opened.count(has_writer => has_writer) == 1
+    })
+  }
+}
+
+// Each version has its own size, and what it adds has its own value.
+fn resized_state_at(version: Int) -> List<Int> {
+  match version {
+    0 => [0, 0, 0]
+    1 => [0, 0, 0, 1, 11]
+    2 => [0]
+    3 => [0, 3, 3, 3, 3, 3, 3]
+    4 => [3, 3, 3, 3, 3, 3]
+    5 => []
+    else => [6, 6]
+  }
+}
+
+fn write_resized_versions() {
+  var writer = Writer.open(World)
+  for version in 1..=last_version {
+    match version {
+      1 => writer.append([1, 11])
+      4 => _ = writer.remove(0)
+      else => writer.resize(resized_state_at(version).size, version)
+    }
+
+    writer.publish(World)
+    expect writer.items() == resized_state_at(version)
+  }
+}
+
+test "the reader sees each version at its own size, however the two sides interleave" {
+  with World = TripleBuffer.new(resized_state_at(0), each(8, 1 << 20), block_size: each(1, 2)) {
+    simulate(only: [], () => {
+      _ = cores.map([true, false], is_writer => if is_writer {
+        write_resized_versions()
+      } else {
+        read_versions(resized_state_at)
+      })
     })
   }
 }
