@@ -218,6 +218,15 @@ pub fn refresh_locks_once(edit reader: Reader<u8>) {
   reader.refresh(World)
 }
 
+// This is all that a refresh does under the lock. Stet only grants these claims in a program with
+// one thread and no isolated task, like this file, so they can't go on `hold_newest` itself.
+pub fn refresh_under_lock(edit buffer: TripleBuffer<u8>, id: Int) -> Frozen<Frame<u8>>? {
+  claim never allocates
+  claim never frees
+
+  buffer.hold_newest(id)
+}
+
 port World = TripleBuffer<u8>
 
 // Passes the port's calls on to a buffer that the proofs can see.

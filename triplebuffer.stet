@@ -96,6 +96,7 @@ internal fn TripleBuffer.swap_for_spare(edit self, id: Int, edit frame: Frozen<F
 
 // Returns the copy for the reader to show, or none if the caller belongs to another buffer.
 // Stet may use the heap to count an isolated task's references, so only the swap claims not to.
+// For a reader on a plain thread, proved.stet and triplebuffer.tests check the whole call.
 internal fn TripleBuffer.hold_newest(edit self, id: Int) -> Frozen<Frame<T>>? {
   claim if id == old @id {
     identical(result, some(@held))

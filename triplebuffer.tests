@@ -1,3 +1,4 @@
+import cores
 import sim
 import tasks
 
@@ -279,4 +280,23 @@ test "floats arrive bit for bit, even a NaN and the sign of a zero" {
       }
     }
   }
+}
+
+// Nothing can be measured inside a lock, so this makes the call that a refresh makes there.
+test "what a refresh does under the lock allocates nothing on a plain thread, whatever the size" {
+  _ = cores.map([0, 10, 1000], size => {
+    var buffer = zeros(100)
+    id = buffer.id
+    var newer = Frozen.of(Frame.first_draft(List.filled(size, u8(1)), 0, 1))
+    expect buffer.swap_for_spare(id, edit newer)
+
+    // The first call swaps, and the second finds nothing new.
+    for _ in 0..2 {
+      var held: Frozen<Frame<u8>>? = none
+      expect sim.bytes_allocated(() => { held = buffer.hold_newest(id) }) == 0
+      expect held is some(frame) and frame.items.size == size
+    }
+
+    size
+  })
 }
