@@ -124,6 +124,7 @@ internal fn Changes.resize(edit self, limit: Size) {
   if section_count > @sections.size {
     @sections.grow_to(section_count, Section.new())
   } else if end < old_end {
+    proof if end > 0 { clean_past_limit(old self, section_count - 1) }
     @sections.truncate(section_count)
     kept = end % section_blocks
     if kept > 0 {

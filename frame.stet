@@ -70,6 +70,19 @@ pub spec fn Frame.extends(self, before: Frame<T>, start: Int, end: Int) -> Bool 
     }
 }
 
+// The same after a change of size, which forgets the blocks that the frame no longer has.
+pub spec fn Frame.extends_resized(self, before: Frame<T>, start: Int, end: Int) -> Bool {
+  @version == before.version
+    and @base_version == before.base_version
+    and @changes.shift == before.changes.shift
+    and every since: Since {
+      every block: Int {
+        was_written = before.records(since, block) or touches(start, end, @changes.shift, block)
+        @records(since, block) == (@has_block(block) and was_written)
+      }
+    }
+}
+
 // Returns version 0.
 pub fn Frame.new(take items: List<T>, shift: BlockShift, line_items: LineItems) -> Frame<T> {
   claim identical(result.items, items) and result.changes.shift == shift
@@ -108,6 +121,11 @@ pub inline fn Frame.range_to_edit(edit self, start: Size, end: Size) -> edit [T]
 pub fn Frame.grow_to(edit self, size: Size, filler: T) {
   require size >= @items.size
 
+  claim @items.size == size and @extends_resized(old self, old @items.size, size)
+  claim every at, item in @items {
+    identical(item, if at < old @items.size { (old @items)[at] } else { filler })
+  }
+
   start = @items.size
   @make_room(size)
   @items.grow_to(size, filler)
@@ -117,6 +135,9 @@ pub fn Frame.grow_to(edit self, size: Size, filler: T) {
 
 // Adds items, which count as written.
 pub fn Frame.append(edit self, items: [T]) {
+  claim identical(@items, old @items + items)
+  claim @extends_resized(old self, old @items.size, @items.size)
+
   start = @items.size
   @make_room(start + items.size)
   @items.extend(items)
@@ -134,6 +155,9 @@ inline fn Frame.make_room(edit self, size: Size) {
 // Drops the items from `size` on. Their room is kept at least until the copy is recycled.
 pub fn Frame.truncate(edit self, size: Size) {
   require size <= @items.size
+
+  claim identical(@items, (old @items)[..size]) and @room == old @room
+  claim @extends_resized(old self, 0, 0) and if (old self).is_finished() { @is_finished() }
 
   // The run is marked, and not cut short, since a dropped item's block may still be partly there.
   if @run_end > size { @finish() }

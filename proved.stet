@@ -27,18 +27,18 @@ pub type Session {
   claim every method {
     @shift() == (old self).shift() and @writer.item_size() == (old @writer).item_size()
   }
-  // Rule 1: the reader always shows one published version, byte for byte.
+  // Rule 1: the reader always shows one published version, byte for byte, at that version's size.
   claim 0 <= @reader.version() < @published.size
     and @reader.items() == @published[@reader.version()]
 
 // Whether a version after `seen`, up to `latest`, wrote to the block that a position is in.
 spec fn Session.was_written(self, seen: Int, latest: Int, at: Int) -> Bool {
-  0 <= at < @writer.items().size and has_write(@writes, seen, latest, @shift(), at >> @shift())
+  has_write(@writes, seen, latest, @shift(), at >> @shift())
 }
 
 // Whether the spare copy has missed a write to a position's block, counting the unpublished ones.
 spec fn Session.spare_lacks(self, at: Int) -> Bool {
-  @was_written(@host.buffer.frame().version, @published.size, at)
+  0 <= at < @writer.items().size and @was_written(@host.buffer.frame().version, @published.size, at)
 }
 
 spec fn has_write(writes: [Write], seen: Int, latest: Int, shift: BlockShift, block: Int) -> Bool {
@@ -141,9 +141,67 @@ spec fn Session.has_written(self, before: Session, start: Int, items: [u8]) -> B
   end = start + items.size
   0 <= start <= end <= was.size
     and @writer.items() == was[..start] + items + was[end..]
-    and @writes == with_write(before.writes, before.published.size, start, end)
+    and @has_logged(before, start, end)
+}
+
+// Whether the history has gained just a write of `start..end`, which the reader knows nothing of.
+spec fn Session.has_logged(self, before: Session, start: Int, end: Int) -> Bool {
+  @writes == with_write(before.writes, before.published.size, start, end)
     and @published == before.published
     and identical(@reader, before.reader)
+}
+
+pub fn Session.resize(edit self, size: Size, filler: u8) {
+  spec was = (old @writer).items()
+
+  proved require size <= Size.max_items()
+
+  // Shrinking isn't a write, since `was.size..size` then has no positions.
+  claim @writer.items().size == size and @has_logged(old self, was.size, size)
+
+  // Whatever was once dropped from a position, it's the filler that shows there.
+  claim every at, item in @writer.items() {
+    item == if at < was.size { was[at] } else { filler }
+  }
+
+  claim never panics
+
+  spec before = self
+  @writer.resize(size, filler)
+  proof resize_keeps_step(before, @writer.frame(), was.size, size)
+  @writes = proof_only(with_write(@writes, @published.size, was.size, size))
+}
+
+pub fn Session.append(edit self, items: [u8]) {
+  spec was = (old @writer).items()
+  spec end = was.size + items.size
+
+  proved require @writer.items().size + items.size <= Size.max_items()
+  claim @writer.items() == was + items and @has_logged(old self, was.size, end)
+  claim never panics
+
+  spec before = self
+  @writer.append(items)
+  proof resize_keeps_step(before, @writer.frame(), was.size, end)
+  @writes = proof_only(with_write(@writes, @published.size, was.size, end))
+}
+
+pub fn Session.remove(edit self, at: Int) -> u8 {
+  require 0 <= at < @writer.items().size
+
+  spec was = (old @writer).items()
+  spec last = was.size - 1
+  spec end = if at == last { at } else { at + 1 }  // Removing the last item writes nothing.
+
+  claim result == was[at] and @writer.items() == was.with_item_at(at, was[last])[..last]
+  claim @has_logged(old self, at, end)
+  claim never panics
+
+  spec before = self
+  removed = @writer.remove(at)
+  proof resize_keeps_step(before, @writer.frame(), at, end)
+  @writes = proof_only(with_write(@writes, @published.size, at, end))
+  removed
 }
 
 pub fn Session.publish(edit self) -> Transfer {
@@ -182,9 +240,10 @@ pub fn Session.refresh(edit self) {
   // Rule 2: the reader gets the newest version, and never an older one than before.
   claim @reader.version() == @published.size - 1 and @reader.version() >= seen
 
-  // Rule 3: every byte that differs from its last look is in one of its ranges.
+  // Rule 3: every byte that's new, or differs from its last look, is in one of its ranges.
   claim every at, item in @reader.items() {
-    item == (old @reader).items()[at] or covers(@reader.changes(), at)
+    at < (old @reader).items().size and item == (old @reader).items()[at]
+      or covers(@reader.changes(), at)
   }
 
   claim are_tidy(@reader.changes(), @reader.items().size) and @reader.has_refreshed()

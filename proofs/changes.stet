@@ -5,6 +5,20 @@ spec fn Changes.is_listed(self, since: Since, ranges: [Range], end: Int) -> Bool
   are_tidy(ranges, end) and every at: Int { covers(ranges, at) == (at < end and @has(since, at)) }
 }
 
+// No section has a mark past the last block.
+proof fn clean_past_limit(changes: Changes, index: Int) {
+  require changes.is_valid() and 0 <= index < changes.sections.size
+
+  spec base = index * section_blocks
+  spec end = blocks_in(changes.limit, changes.shift) - base
+
+  claim changes.sections[index].is_clean(:base, end, section_blocks)
+
+  prove every block in end..section_blocks { not changes.sections[index].has(:base, block) } by {
+    prove not is_marked(changes.sections, :base, base + block)
+  }
+}
+
 // Cutting the positions into chunks of `section_size` gives each section its own.
 pub proof fn section_bounds(changes: Changes, index: Int) {
   require changes.is_valid() and 0 <= index < changes.sections.size

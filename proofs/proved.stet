@@ -35,26 +35,27 @@ spec fn is_version(frame: Frame<u8>, published: [List<u8>]) -> Bool {
     and frame.items == published[frame.version]
 }
 
-// Whether a frame records exactly the blocks that were written since the two versions it remembers.
+// Whether a frame records exactly those of its blocks that were written since the two versions that
+// it remembers.
 spec fn matches(frame: Frame<u8>, writes: [Write]) -> Bool {
   shift = frame.changes.shift
   every block: Int {
     frame.records(:previous, block)
-        == has_write(writes, frame.version - 1, frame.version, shift, block)
+        == (frame.has_block(block)
+          and has_write(writes, frame.version - 1, frame.version, shift, block))
       and frame.records(:base, block)
-        == has_write(writes, frame.base_version, frame.version, shift, block)
+        == (frame.has_block(block)
+          and has_write(writes, frame.base_version, frame.version, shift, block))
   }
 }
 
-// Whether two frames differ only in the blocks that were written between their versions.
+// Whether a frame has an older one's items, but for the blocks written between their versions.
 spec fn differ_by(older: Frame<u8>, newer: Frame<u8>, writes: [Write]) -> Bool {
   shift = newer.changes.shift
-  older.items.size == newer.items.size
-    and older.changes.shift == shift
-    and every at in 0..newer.items.size {
-      older.items[at] == newer.items[at]
-        or has_write(writes, older.version, newer.version, shift, at >> shift)
-    }
+  older.changes.shift == shift and every at in 0..newer.items.size {
+    at < older.items.size and older.items[at] == newer.items[at]
+      or has_write(writes, older.version, newer.version, shift, at >> shift)
+  }
 }
 
 // A write keeps the copies in step, if it's recorded and changes nothing outside `start..end`.
@@ -75,6 +76,43 @@ proof fn write_keeps_step(before: Session, draft: Frame<u8>, start: Int, end: In
   }
 }
 
+// So does a change of size, if every item outside `start..end` was there before.
+proof fn resize_keeps_step(before: Session, draft: Frame<u8>, start: Int, end: Int) {
+  spec was = before.writer.frame()
+  spec shift = was.changes.shift
+  spec writes = with_write(before.writes, was.version, start, end)
+
+  require draft.extends_resized(was, start, end)
+  require draft.items.size <= was.items.size or start == was.items.size and end == draft.items.size
+  require every at in 0..draft.items.size {
+    start <= at < end or at < was.items.size and draft.items[at] == was.items[at]
+  }
+
+  claim are_in_step(draft, before.host.buffer.frame(), before.reader.frame(), writes)
+
+  unfold are_in_step(was, before.host.buffer.frame(), before.reader.frame(), before.writes)
+  prove every at in 0..draft.items.size {
+    if start <= at < end { touches(start, end, shift, at >> shift) }
+  }
+
+  // A block can only come back by being written, so it doesn't matter that its marks were dropped.
+  prove every block: Int {
+    if draft.has_block(block) { was.has_block(block) or touches(start, end, shift, block) }
+  }
+}
+
+// A block that an older frame is too short for has been written since.
+proof fn added_block_was_written(older: Frame<u8>, newer: Frame<u8>, writes: [Write], block: Int) {
+  spec shift = newer.changes.shift
+
+  require differ_by(older, newer, writes) and newer.has_block(block) and not older.has_block(block)
+
+  claim has_write(writes, older.version, newer.version, shift, block)
+
+  spec at = block << shift
+  prove older.items.size <= at < newer.items.size and at >> shift == block
+}
+
 spec fn since_for(newest: Frame<u8>, older: Frame<u8>) -> Since {
   if older.version == newest.version - 1 { :previous } else { :base }
 }
@@ -93,7 +131,7 @@ proof fn marks_are_missed(newest: Frame<u8>, older: Frame<u8>, writes: [Write]) 
   }
 
   claim every at in 0..newest.items.size {
-    older.items[at] == newest.items[at] or newest.changes.has(since, at)
+    at < older.items.size and older.items[at] == newest.items[at] or newest.changes.has(since, at)
   }
 }
 
@@ -108,7 +146,8 @@ proof fn publish_keeps_step(before: Session, newest: Frame<u8>, draft: Frame<u8>
   require every block: Int {
     not draft.records(:previous, block)
       and draft.records(:base, block)
-        == (newest.records(:previous, block) or spare.records_after(held.version, block))
+        == (newest.records(:previous, block)
+          or draft.has_block(block) and spare.records_after(held.version, block))
   }
 
   claim are_in_step(draft, newest, held, before.writes)
@@ -118,7 +157,16 @@ proof fn publish_keeps_step(before: Session, newest: Frame<u8>, draft: Frame<u8>
   // The recycled copy knows all that the reader's lacks, apart from the version just published.
   prove every block: Int {
     spare.records_after(held.version, block)
-      == has_write(before.writes, held.version, was.version - 1, was.changes.shift, block)
+      == (spare.has_block(block)
+        and has_write(before.writes, held.version, was.version - 1, was.changes.shift, block))
+  }
+
+  prove every block: Int {
+    if was.has_block(block) and not spare.has_block(block) {
+      has_write(before.writes, spare.version, was.version, was.changes.shift, block)
+    }
+  } by {
+    added_block_was_written(spare, was, before.writes, block)
   }
 }
 
