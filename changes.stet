@@ -234,6 +234,7 @@ internal simd fn Changes.extent(self, since: Since) -> Extent {
 
   var ranges = 0, blocks = 0, end_block = -1
   for index, section in @sections {
+    // The counts are right for the sections before this one.
     invariant @is_tally(since, index * section_blocks, ranges, blocks, end_block)
 
     var next_word = progress(0)
@@ -308,6 +309,8 @@ internal simd fn Changes.list_into(self, since: Since, edit ranges: List<Range>)
     })
 
     spec end = @section_start(index + 1)
+
+    // The rest of the section has no changes.
     prove @is_next_range(since, offset + done, end, end)
   }
 }

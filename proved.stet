@@ -257,7 +257,6 @@ pub fn Session.refresh(edit self) {
 
   spec spare = @host.buffer.frame()
   spec held = @reader.frame()
-  proof unfold are_in_step(@writer.frame(), spare, held, @writes)
   proof if held.version < spare.version { marks_are_missed(spare, held, @writes) }
   with World = edit @host { @reader.refresh(World) }
 }

@@ -68,7 +68,6 @@ proof fn write_keeps_step(before: Session, draft: Frame<u8>, start: Int, end: In
 
   claim are_in_step(draft, before.host.buffer.frame(), before.reader.frame(), writes)
 
-  unfold are_in_step(was, before.host.buffer.frame(), before.reader.frame(), before.writes)
   prove every at in 0..was.items.size {
     if start <= at < end {
       touches(start, end, was.changes.shift, at >> was.changes.shift)
@@ -90,7 +89,6 @@ proof fn resize_keeps_step(before: Session, draft: Frame<u8>, start: Int, end: I
 
   claim are_in_step(draft, before.host.buffer.frame(), before.reader.frame(), writes)
 
-  unfold are_in_step(was, before.host.buffer.frame(), before.reader.frame(), before.writes)
   prove every at in 0..draft.items.size {
     if start <= at < end { touches(start, end, shift, at >> shift) }
   }
