@@ -166,3 +166,20 @@ test "a large growth, which other cores help with, is reported like any other" {
     }
   }
 }
+
+test "the size can change inside tasks.isolated, where a publish copies the state" {
+  with World = buffer_of(bytes_of(1000, 7), block_size: 1) {
+    var reader = open_reader()
+    transfers = tasks.isolated(() => {
+      var writer = Writer.open(World)
+      [1010, 200, 300].map(size => {
+        writer.resize(size, 9)
+        writer.publish(World)
+      })
+    })
+
+    expect transfers == [:patched(10), :patched(0), :patched(100)]
+    expect look(edit reader) == [(200, 300)]
+    expect reader.items() == bytes_of(200, 7) + bytes_of(100, 9)
+  }
+}
