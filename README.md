@@ -2,7 +2,8 @@
 A triple buffer for large shared state. One thread updates the state and publishes versions, while
 another reads the newest version at its own pace. They rotate three copies, and each holds the lock
 only to swap two pointers. A recycled copy is patched with just the ranges that it missed, or copied
-whole if that's cheaper. The reader is told which ranges changed since its last look.
+whole if that's cheaper. The reader is told which ranges changed since its last look. The state can
+grow and shrink.
 
 ## Using it
 Add it with `stet add PATH/TO/triplebuffer local/triplebuffer`, and put `may use Random` below its
@@ -43,7 +44,7 @@ fn main() {
 }
 ```
 
-The state is a fixed-size list of any plain type, such as bytes, floats or records of those.
+The state is a list of any plain type, such as bytes, floats or records of those, and may be empty.
 Positions count items.
 
 | Call | What it does |
@@ -53,10 +54,13 @@ Positions count items.
 | `writer.items()` | The state, with every write so far. |
 | `writer.set(at, item)`, `writer.write(start, items)` | Overwrites items. |
 | `writer.range_to_edit(start, end)` | Returns a slice to change in place, as in `writer.range_to_edit(0, 64).fill(0)`. |
+| `writer.resize(size, filler)` | Drops items from the end, or adds copies of `filler` there. |
+| `writer.append(items)` | Adds items at the end. |
+| `writer.remove(at)` | Removes an item and returns it. The last item moves into the gap, as in a list's `swap_remove`. |
 | `writer.publish(port)` | Makes the next version. Returns `:patched(item_count)` or `:copied_whole`, which you may ignore. |
 | `reader.refresh(port)` | Moves to the newest version, without waiting for one. |
 | `reader.items()`, `reader.version()` | That version, which stays the same until the next `refresh`. |
-| `reader.changes()` | The ranges written between the last two refreshes, in order and merged. After the first refresh, it's the whole state. |
+| `reader.changes()` | The ranges written between the last two refreshes, in order and merged, and cut off at the reader's size. After the first refresh, it's the whole state. |
 
 Changes are tracked in blocks, which are a 64-byte cache line by default, so a range may include
 some neighbors of what was written. Pass `block_size: 1` to `new` for exact ranges, or any other
@@ -70,6 +74,65 @@ run in any of those at no such cost.
 demo/main.stet is a larger example, which walks Langton's ant over 16 million cells. To run it:
 
     stet build demo/main.stet -o tmp/demo && tmp/demo
+
+## Changing the size
+The size is part of a version, so the reader's changes only at a `refresh`. An added item counts as
+written, and so does the gap that `remove` fills. Dropping an item isn't a write, so a state can
+shrink with no ranges. A display first cuts or pads its picture, and then copies in the ranges:
+
+```stet
+import cores
+import tasks
+import local/triplebuffer { Reader, TripleBuffer, Writer }
+
+data Spark { height: F32 = 0.0, age: i32 = 0 }
+
+locked port Sparks = TripleBuffer<Spark>
+
+fn simulate_sparks() {
+  var writer = Writer.open(Sparks)
+  for step in 0..100 {
+    for at in reverse 0..writer.items().size {
+      Spark { height, age } = writer.items()[at]
+      writer.set(at, Spark { height: height + 0.5, age: age + 1 })
+      if age + 1 == 30 { writer.remove(at) }
+    }
+
+    if step < 80 { writer.append([Spark {}, Spark { height: 1.0 }]) }
+    writer.publish(Sparks)
+    if tasks.sleep(1ms) is not :woke { return }
+  }
+}
+
+fn display() {
+  var reader = Reader.open(Sparks), picture = List<Spark>()
+  while reader.version() < 100 and tasks.sleep(16ms) is :woke {
+    reader.refresh(Sparks)
+    picture.truncate(reader.items().size)
+    picture.grow_to(reader.items().size, Spark {})
+    for range in reader.changes() {
+      picture[range.start..range.end].copy_from(reader.items()[range.start..range.end])
+    }
+  }
+
+  Console.print("{picture.size}")  // 20
+}
+
+fn main() {
+  with Sparks = TripleBuffer.new(List<Spark>(), item_bytes: 8) {
+    cores.each(2, core => if core == 0 { simulate_sparks() } else { display() })
+  }
+}
+```
+
+**Each copy may keep room for up to four times the state.**
+- A copy that runs out of room at least doubles it, and may move to do so. That isn't reported.
+- If the state is under a quarter of a copy's room when a `publish` recycles that copy, its room is
+  cut to fit. Until then it keeps what it had. So all three have followed after three publishes with
+  refreshes between them, but a reader that stops refreshing keeps its copy however large it is.
+- The reader's list of ranges gives its room back in the same way, at a `refresh`.
+- The list that you pass to `new` becomes one of the copies. Any spare capacity that it came with
+  isn't counted as room, so call `shrink_to_fit` first if it has much.
 
 ## Speed
 These are from bench/main.stet on four Xeon cores, with scattered 8-byte writes and a reader that
@@ -90,50 +153,70 @@ three copies and the display's picture are 1,024. bench/patterns.stet times othe
   blocks at a time, so a state with no more than that is copied by one.
 - **Write in ascending order where you can.** A write that begins where the last one ended costs
   one comparison to record, so `set` in a loop takes about 1 ns an item.
+- **A state that has grown large publishes like one that started large.** The growth itself costs
+  more than a write: a recycled copy is lengthened first and then patched, and one core does the
+  lengthening unless the state is twice that copy's room or more. Appending or removing one byte
+  takes about 5 ns. bench/sizes.stet times these.
 
 It keeps three copies of the state, six bits for each block (and at least 25 KB), and the reader's
 list of ranges. However many versions the reader skips, no history piles up.
 
 ## What's proved and what's tested
 **Proved,** in proved.stet, for a state of bytes of any size, with any block size. It makes the real
-calls, in any order, beside a plain history of every version and every write.
-- The reader always shows one published version, byte for byte. Writing and publishing don't change
-  what it shows.
+calls, in any order, beside a plain history of every version and every write. Those calls include
+`resize`, `append` and `remove`, so **every promise in this list holds across changes of size.**
+- The reader always shows one published version, byte for byte, at that version's size. Writing,
+  changing the size and publishing don't change what it shows.
 - `refresh` gives it the newest version, and never an older one than before.
-- Its ranges cover every byte that differs from its last look. They're exactly the blocks written
-  since then, in skipped versions too, in order and merged. The first look covers everything.
+- Its ranges cover every byte that's new or differs from its last look, which is all that a display
+  needs. They're exactly the blocks written since then, in skipped versions too, cut off at its
+  size, in order and merged. The first look covers everything.
+- `resize`, `append` and `remove` do just what the table says. A position that comes back holds what
+  was just added, and never what was dropped.
 - A write changes just the bytes that it names, and `range_to_edit` lends them as they were. After
   `publish`, the writer carries on from exactly what it published.
 - Once both sides are open, neither can be opened again. A new reader shows version 0 and no ranges.
 - The default block is the largest power of two of items that fits in 64 bytes, or else one item.
 - `publish` reports a full copy exactly when the state is no larger than the missed bytes plus 128
   for each missed range. Otherwise it reports how many items are in the blocks that the recycled
-  copy missed. `Frame.catch_up`, which does the patching, changes no others, on one core or several.
+  copy missed, up to the new size. `Frame.catch_up`, which does the patching, changes no others, on
+  one core or several, unless it moves the copy to a larger room.
+- By its own count, a recycled copy has room for at most four times the state. Recycling leaves a
+  room alone if the state fits and fills a quarter of it, and at least doubles one that's too small.
 - `publish` and `refresh` each take the lock once, for a swap that neither allocates nor frees.
-  Neither swaps for a caller with another buffer's id.
-- No write within the state panics, and nor does `refresh`, or `publish` for the first 2^62
-  versions. `set` and `write` never allocate.
+  Neither swaps for a caller with another buffer's id. In a program with one thread and no isolated
+  task, the rest of what `refresh` does under the lock doesn't allocate or free either.
+- No write or `remove` within the state panics, and nor does growing to at most 2^48 items, which is
+  a list's limit, or `refresh`, or `publish` for the first 2^62 versions. `set` and `write` never
+  allocate.
 
 **Where the proofs stop**
 - They take one whole call at a time. That stands for two threads, since a call's only use of what's
   shared and changeable is its one swap. That last step is an argument, and not a proof, and it
   relies on Stet's lock and `Frozen`.
-- The promises are proved for `u8` alone. The claims on the generic code beneath them are also
+- The promises are proved for `u8` alone. Most claims on the generic code beneath them are also
   proved for `F32`, which is the type that `stet prove --list-claims` names. To see those for `u8`,
   run `stet prove proved.stet --list-claims`. The code never looks inside an item.
 - They say nothing of running out of memory, or of how long a call or a swap takes. The 128 is an
   estimate, from measurements.
 - They don't see the copies that Stet makes of a `Frozen`, or the memory in which it counts an
-  isolated task's references. So that `publish` copies no more than it reports is only tested.
+  isolated task's references. So that a `publish` at a steady size copies no more than it reports is
+  only tested.
+- Stet won't grant that a `refresh` frees nothing under the lock in a program with several threads,
+  and no test can count frees there. The code is the same as for one thread.
 
 **Only tested**
 - Two threads at once: in simulated orders, and on real threads with up to 256 MiB of state.
 - Other item types, opening one side twice before the other is open, dropping a side, publishing
   inside `tasks.isolated`, and that `TripleBuffer.new` doesn't panic.
 - That a publish from `main` or `cores.each` makes no fourth copy, wherever the reader runs.
+- That real memory follows the size, and that neither small appends nor going back and forth between
+  two sizes keeps moving a copy.
+- That a `refresh` on one of several plain threads allocates nothing under the lock.
 - That a large publish doesn't keep the reader waiting for the lock.
 - When a publish asks other cores for help, and that a small publish and its refresh are quick.
 
 The tests also compare the package with a plain model that keeps every version.
 
-**Checked at run time:** a position outside the state panics, as does passing another buffer's port.
+**Checked at run time:** a position outside the state's current size panics, as does passing another
+buffer's port.
