@@ -1,7 +1,10 @@
 # Notes
 
 ## Open questions about the spec
-None.
+- Should a buffer that skips idle publishes skip one when the state has only shrunk? The ticket
+  skips when nothing was written, and dropping an item isn't a write. But the writer would then
+  carry on from a state that it hasn't published, against rule 4, and the reader would show the
+  dropped items for as long as the pause lasts. So that publish makes a version, with no ranges.
 
 ## Rules that must always hold
 1. The reader sees one complete published version, byte for byte, and its size too: never a mix of
@@ -22,6 +25,8 @@ None.
    excess back by the time it's next recycled. Overwriting never allocates.
 8. A copy seldom moves: many small appends cost, in all, in proportion to what they add, and going
    back and forth across one size doesn't keep moving it.
+9. A skipped publish changes nothing for either side. It takes no lock, and copies nothing.
+10. The first publish after a write is never skipped, even if what was written has been dropped.
 
 ## Other rules
 - The state is a list of any plain type, and positions count items. With `u8`, an item is a byte.
@@ -30,8 +35,9 @@ None.
   stays the same.
 - Dropping an item isn't a write, and doesn't undo one: what's left of its block is still reported.
 - A copy's move to other memory isn't reported.
-- Publishing with no writes still makes a new version, which has no changed ranges.
-- Publishing an empty state reports a full copy, since no patch is cheaper.
+- Publishing with no writes still makes a new version, which has no changed ranges. A buffer that
+  was made to skip idle publishes skips it, unless an item was dropped since the last version.
+- Publishing an empty state reports a full copy, since no patch is cheaper, unless it's skipped.
 - A full copy doesn't widen the ranges that the reader is given.
 - Before its first `refresh`, the reader shows version 0 and no ranges.
 - A side that's dropped can't be opened again. A dropped writer's unpublished writes are lost, and
