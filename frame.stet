@@ -213,6 +213,12 @@ inline fn Frame.end_row(edit self, stride: Int) {
   @changes.add(@run_start, @run_end)
 }
 
+// Whether any block that a draft still has was written since the previous version. It looks at
+// what's recorded anyway, so that a write has no flag to set.
+pub fn Frame.has_writes(self) -> Bool {
+  @run_start < @run_end or @changes.sections.any(section => section.has_recent())
+}
+
 // Makes a draft ready to be published.
 pub fn Frame.finish(edit self) {
   claim @extends(old self, 0, 0) and identical(@items, old @items) and @is_finished()

@@ -51,6 +51,20 @@ test "catching up leaves alone what the copy didn't miss" {
   expect stale.items == [7, 2, 2, 7]
 }
 
+test "a draft finds a write in its pending run or in any section, but not an earlier version's" {
+  zeros = List.filled(70_000, u8(0))
+  at = each(0, 4095, 4096, 32_767, 32_768, 69_999)
+  var draft = Frame.first_draft(zeros, 0, 1), recycled = Frame.new(zeros, 0, 1)
+  draft.range_to_edit(at, at).fill(1)
+  expect not draft.has_writes()
+  draft.range_to_edit(at, at + 1).fill(1)
+  expect draft.has_writes()
+  draft.finish()
+  expect draft.has_writes()
+  expect recycled.catch_up(draft, item_bytes) == :patched(1)
+  expect not recycled.has_writes()
+}
+
 fn memory_left() -> Int {
   runtime.read(:memory_left) else panic("there's no limit on memory")
 }

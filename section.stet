@@ -245,6 +245,9 @@ internal inline fn Section.each_run(self, since: Since, edit done: Progress, vis
   prove @is_clean(since, done, section_blocks)
 }
 
+// Whether this version has changed any block.
+pub inline fn Section.has_recent(self) -> Bool { @summary.any(marks => marks.recent != 0) }
+
 // Returns how many words `each_word` would visit.
 pub inline fn Section.word_count(self, since: Since) -> Size {
   claim result == @words_below(since, section_words)
