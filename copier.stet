@@ -4,8 +4,8 @@ import ./changes { Changes, Extent, Range, covers, next_range_counts, run_is_nex
 import ./prefetch { ItemBytes, LineItems, prefetch_range }
 import ./section { Since, progress, section_blocks }
 
-// `patched` holds the number of items that were copied.
-pub type Transfer = patched(Size) | copied_whole
+// `patched` holds the number of items that were copied. A `skipped` publish recycles no copy.
+pub type Transfer = patched(Size) | copied_whole | skipped
 
 // Finding a range and starting to copy it takes about as long as copying this many more bytes.
 // That was measured with scattered cache lines, on states of 16 MiB and 512 MiB.

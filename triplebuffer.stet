@@ -33,7 +33,8 @@ pub type BlockSize = Size where it.is_power_of_two()
 // The size of one item in memory, such as 1 for a u8 or 4 for an F32.
 pub type ItemBytes = prefetch.ItemBytes
 
-// How a recycled copy was brought up to date: `:patched(item_count)` or `:copied_whole`.
+// How a recycled copy was brought up to date: `:patched(item_count)` or `:copied_whole`. It's
+// `:skipped` if the publish made no version, and so recycled nothing.
 pub type Transfer = copier.Transfer
 
 // A buffer has only one writer and one reader.
@@ -55,11 +56,13 @@ pub port type TripleBuffer<T: Plain> {
 }
 
 // Returns a buffer whose version 0 is `initial`. By default, a block is as many items as fit in a
-// cache line. `item_bytes` affects only speed, and how closely ranges fit the changes.
+// cache line. `item_bytes` affects only speed, and how closely ranges fit the changes. With
+// `skip_idle_publishes`, a publish makes a version only if an item was written or dropped.
 pub fn TripleBuffer.new(
   take initial: List<T>,
   item_bytes: ItemBytes,
   block_size: BlockSize? = none,
+  skip_idle_publishes: Bool = false,
 ) -> TripleBuffer<T> uses Random {
   line_items = items_per_line(item_bytes)
 
@@ -72,7 +75,7 @@ pub fn TripleBuffer.new(
 
   // A list of zeros has no memory until it's written to. As the spare, it gets that on all cores.
   spare = Frozen.of(Frame.new(initial, shift, line_items))
-  writer = Writer { buffer_id: id, draft, item_bytes }
+  writer = Writer { buffer_id: id, draft, item_bytes, skip_idle_publishes }
   TripleBuffer { id, spare, held, unopened_writer: writer, unopened_reader: reader }
 }
 
@@ -127,7 +130,15 @@ fn TripleBuffer.swap_if_newer(edit self) {
 }
 
 // The side that changes the state. The reader sees nothing of a change until it's published.
-pub unique type Writer<T: Plain> { buffer_id: Int, draft: Frame<T>, item_bytes: ItemBytes }
+pub unique type Writer<T: Plain> {
+  buffer_id: Int,
+  draft: Frame<T>,
+  item_bytes: ItemBytes,
+  skip_idle_publishes: Bool,
+  // Whether an item was dropped since the last version. The draft can't tell, since items that are
+  // added and dropped again may leave it with the same size, and no marks.
+  has_dropped: Bool = false,
+}
 
 pub fn Writer.open(buffer: port TripleBuffer<T>) -> Writer<T> fails AlreadyOpen {
   buffer.take_writer() else fail AlreadyOpen.writer
@@ -171,7 +182,7 @@ pub inline fn Writer.write(edit self, start: Size, items: [T]) {
 
 // Drops items from the end, or adds copies of `filler` there, which count as written.
 pub fn Writer.resize(edit self, size: Size, filler: T) {
-  if size > @items().size { @draft.grow_to(size, filler) } else { @draft.truncate(size) }
+  if size > @items().size { @draft.grow_to(size, filler) } else { @truncate(size) }
 }
 
 // Adds items at the end, which count as written.
@@ -184,12 +195,21 @@ pub fn Writer.remove(edit self, at: Int) -> ignorable T {
   removed = @items()[at]
   last = @items().size - 1
   if at < last { @set(at, @items()[last]) }
-  @draft.truncate(last)
+  @truncate(last)
   removed
 }
 
+inline fn Writer.truncate(edit self, size: Size) {
+  if size < @items().size { @has_dropped = true }
+  @draft.truncate(size)
+}
+
 // Makes the state so far the newest version, and brings a recycled copy up to date to carry on in.
+// If the buffer skips idle publishes, and no item was written or dropped since the last version, it
+// only returns `:skipped`.
 pub fn Writer.publish(edit self, buffer: port TripleBuffer<T>) -> ignorable Transfer {
+  if @skip_idle_publishes and not @has_dropped and not @draft.has_writes() { return :skipped }
+  @has_dropped = false
   @draft.finish()
 
   // Freezing moves the draft, and lets both sides read it at once. This side's reference is gone
