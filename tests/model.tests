@@ -58,8 +58,14 @@ fn Model.missed_by(self, known: Int, block_size: Size) -> List<Bool> {
   List.filled_by(@published_size(), at => is_due[at / block_size])
 }
 
+// Whether nothing was written since the last version, and the state is still that version.
+fn Model.is_idle(self) -> Bool {
+  not @draft.is_written.has(true) and @draft.items == @published[@published.size - 1].items
+}
+
 // Publishes the draft, and returns how the spare copy has to be brought up to date.
-fn Model.publish(edit self, block_size: Size, item_bytes: Int) -> Transfer {
+fn Model.publish(edit self, block_size: Size, item_bytes: Int, skips_idle: Bool) -> Transfer {
+  if skips_idle and @is_idle() { return :skipped }
   @published.push(@draft)
   @draft.is_written.fill(false)
   missed = @missed_by(@spare, block_size)
@@ -101,13 +107,13 @@ fn covered(reader: Reader<u8>) -> List<Bool> {
   is_covered
 }
 
-fn compare(first_size: Size, block_size: BlockSize, steps: [Step]) {
+fn compare(first_size: Size, block_size: BlockSize, steps: [Step], skips_idle: Bool = false) {
   initial = List.filled_by(first_size, at => u8(at % 251))
 
   // On a small state, the true item size mostly leads to full copies, which would hide a bad patch.
   // The false one leads to patches.
   item_bytes = each(1, 1 << 20)
-  with World = TripleBuffer.new(initial, item_bytes, block_size) {
+  with World = TripleBuffer.new(initial, item_bytes, block_size, skips_idle) {
     var writer = Writer.open(World), reader = Reader.open(World), model = Model.new(initial)
 
     // A display that starts blank, and only ever redraws the ranges that it's given.
@@ -157,7 +163,7 @@ fn compare(first_size: Size, block_size: BlockSize, steps: [Step]) {
           expect writer.remove(at) == model.remove(at)
         }
         :publish => {
-          expect writer.publish(World) == model.publish(block_size, item_bytes)
+          expect writer.publish(World) == model.publish(block_size, item_bytes, skips_idle)
         }
         :refresh => {
           reader.refresh(World)
@@ -183,7 +189,7 @@ type SmallSize = Int where 0 <= it <= 700
 type Shift = Int where 0 <= it <= 7
 
 test "it agrees with a list of every version" (size: SmallSize, shift: Shift, steps: List<Step>) {
-  compare(size, 1 << shift, steps)
+  compare(size, 1 << shift, steps, skips_idle: each(false, true))
 }
 
 test "it agrees over long runs, with a reader that's eager, slow or nearly stalled" {
@@ -264,4 +270,23 @@ test "it agrees when the size goes back and forth across the edges of sections" 
   })
 
   compare(65_601, block_size, steps)
+}
+
+// Most versions here have one small step or none, so a single step often decides about a skip.
+test "it agrees over long runs that are mostly idle, and skip those publishes" {
+  refresh_one_in = each(2, 8, 60)
+  var rng = random.new(u64(refresh_one_in))
+  steps = List.filled_by(600, _ => {
+    if rng.below(refresh_one_in) == 0 { return Step.refresh }
+    value = u8(rng.below(256))
+    match rng.below(8) {
+      0 => Step.write(u16(rng.below(1 << 16)), u8(rng.below(2)), value)
+      1 => Step.append(u8(rng.below(2)), value)
+      2 => Step.resize_by(i8(rng.below(3) - 1), value)
+      3 => Step.remove(u16(rng.below(2)))
+      else => Step.publish
+    }
+  })
+
+  compare(each(0, 300), each(1, 16), steps, skips_idle: true)
 }

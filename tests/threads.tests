@@ -60,6 +60,29 @@ test "the reader sees whole versions in order, however the two sides interleave"
   }
 }
 
+fn write_versions_with_pauses() {
+  var writer = Writer.open(World)
+  for version in 1..=last_version {
+    expect writer.publish(World) == :skipped
+    writer.set(version, version)
+    writer.set(size - 1 - version % 2, version)
+    expect writer.publish(World) != :skipped
+    expect writer.items() == state_at(version)
+  }
+}
+
+test "skipped publishes use up no versions, however the two sides interleave" {
+  with World = TripleBuffer.new(state_at(0), each(8, 1 << 20), 1, skip_idle_publishes: true) {
+    simulate(only: [], () => {
+      _ = cores.map([true, false], is_writer => if is_writer {
+        write_versions_with_pauses()
+      } else {
+        read_versions(state_at)
+      })
+    })
+  }
+}
+
 test "when several cores try to open the writer, just one gets it" {
   with World = TripleBuffer.new(state_at(0), item_bytes: 8) {
     simulate(only: [], () => {
