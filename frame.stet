@@ -16,7 +16,7 @@ import ./changes {
 }
 import ./copier { Plan, Transfer, costs_a_full_copy, patch_section }
 import ./prefetch { ItemBytes, LineItems, prefetch_range }
-import ./section { Keep, Section, Since }
+import ./section { Keep, Section, Since, section_blocks }
 
 // When the writer steps through the rows of a grid, this is how many rows ahead are fetched.
 const rows_ahead = 4
@@ -216,6 +216,14 @@ inline fn Frame.end_row(edit self, stride: Int) {
 // Whether any block that a draft still has was written since the previous version. It looks at
 // what's recorded anyway, so that a write has no flag to set.
 pub fn Frame.has_writes(self) -> Bool {
+  claim result == any block: Int { @records(:previous, block) }
+  claim never allocates
+
+  prove if @run_start < @run_end { @records(:previous, @run_start >> @changes.shift) }
+  proof if @changes.sections.find_where(section => section.has_recent()) is some(index) {
+    section_mark_is_recorded(self, index)
+  }
+
   @run_start < @run_end or @changes.sections.any(section => section.has_recent())
 }
 
@@ -265,6 +273,7 @@ pub fn Frame.catch_up(edit self, newest: Frame<T>, item_bytes: ItemBytes) -> Tra
     }
   }
 
+  claim result is not :skipped
   claim (result is :copied_whole) == costs_a_full_copy(newest.changes, missed, item_bytes)
   claim if result is :patched(count) {
     count == newest.changes.position_count(missed, 0, @items.size)

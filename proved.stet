@@ -27,6 +27,7 @@ pub type Session {
   claim every method {
     @shift() == (old self).shift() and @writer.item_size() == (old @writer).item_size()
   }
+  claim every method { @writer.skips_idle() == (old @writer).skips_idle() }
   // Rule 1: the reader always shows one published version, byte for byte, at that version's size.
   claim 0 <= @reader.version() < @published.size
     and @reader.items() == @published[@reader.version()]
@@ -40,6 +41,17 @@ spec fn Session.was_written(self, seen: Int, latest: Int, at: Int) -> Bool {
 spec fn Session.spare_lacks(self, at: Int) -> Bool {
   0 <= at < @writer.items().size and @was_written(@host.buffer.frame().version, @published.size, at)
 }
+
+// Whether a write had any items, and came after the newest version.
+spec fn Session.is_unpublished(self, write: Write) -> Bool {
+  write.version == @published.size and write.start < write.end
+}
+
+spec fn Session.has_unpublished_write(self) -> Bool {
+  any write in @writes { @is_unpublished(write) }
+}
+
+spec fn Session.newest(self) -> [u8] { @published.last() else [] }
 
 spec fn has_write(writes: [Write], seen: Int, latest: Int, shift: BlockShift, block: Int) -> Bool {
   any write in writes {
@@ -59,10 +71,16 @@ spec fn is_default_block(block_size: Int, item_bytes: ItemBytes) -> Bool {
   (block_size == 1 or block_size * item_bytes <= 64) and 2 * block_size * item_bytes > 64
 }
 
-pub fn Session.new(initial: [u8], item_bytes: ItemBytes, block_size: BlockSize?) -> Session {
+pub fn Session.new(
+  initial: [u8],
+  item_bytes: ItemBytes,
+  block_size: BlockSize?,
+  skips_idle: Bool,
+) -> Session {
   claim succeeds and result.published == [initial] and result.writes.is_empty()
   claim succeeds and result.writer.items() == initial and not result.reader.has_refreshed()
   claim succeeds and result.writer.item_size() == item_bytes
+  claim succeeds and result.writer.skips_idle() == skips_idle
   claim succeeds and result.reader.version() == 0 and result.reader.changes().is_empty()
   claim succeeds
     and if block_size is some(size) {
@@ -71,7 +89,7 @@ pub fn Session.new(initial: [u8], item_bytes: ItemBytes, block_size: BlockSize?)
       is_default_block(1 << result.shift(), item_bytes)
     }
 
-  var host = Host { buffer: TripleBuffer.new(initial, item_bytes, block_size) }
+  var host = Host { buffer: TripleBuffer.new(initial, item_bytes, block_size, skips_idle) }
   (writer, reader) = with World = edit host { (Writer.open(World), Reader.open(World)) }
   Session { host, writer, reader, published: proof_only([initial]), writes: proof_only([]) }
 }
@@ -214,20 +232,34 @@ pub fn Session.publish(edit self) -> Transfer {
   proved require @published.size < 1 << 62  // A version's number is an Int.
   claim never panics
 
-  // Rule 4: the writer carries on from exactly what it published.
-  claim @published == old @published + [(old @writer).items()]
-  claim @writer.items() == (old @writer).items()
+  claim (result is :skipped)
+    == (@writer.skips_idle()
+      and not (old self).has_unpublished_write()
+      and size == (old self).newest().size)
+
+  // Rule 9: a skipped publish changes nothing for either side.
+  claim if result is :skipped { identical(self, old self) }
+
+  // Rule 10: no write is left waiting for a later publish.
+  claim not @has_unpublished_write()
+
+  // Rule 4: the writer carries on from exactly what it published, even after a skip.
+  claim if result is not :skipped { @published == old @published + [(old @writer).items()] }
+  claim @writer.items() == (old @writer).items() and @writer.items() == @newest()
   claim @writes == old @writes and identical(@reader, old @reader)
 
   // Rule 5: the recycled copy is sent as many items as it missed, unless a full copy is cheaper.
   // Frame.catch_up claims that they're the very items that it missed.
-  claim (result is :copied_whole) == (size * item_bytes <= missed * item_bytes + ranges * 128)
+  claim (result is :copied_whole)
+    == (result is not :skipped and size * item_bytes <= missed * item_bytes + ranges * 128)
   claim if result is :patched(count) { count == missed }
 
   spec before = self
   proof unfold are_in_step(@writer.frame(), @host.buffer.frame(), @reader.frame(), @writes)
-  @published = proof_only(@published + [@writer.items()])
+  proof writer_knows_idleness(before)
   transfer = with World = edit @host { @writer.publish(World) }
+  if transfer is :skipped { return transfer }
+  @published = proof_only(@published + [before.writer.items()])
   proof marks_are_missed(@host.buffer.frame(), before.host.buffer.frame(), @writes)
   proof counts_agree(before, @host.buffer.frame())
   proof publish_keeps_step(before, @host.buffer.frame(), @writer.frame())
@@ -262,8 +294,9 @@ pub fn Session.refresh(edit self) {
 }
 
 // Each side takes the lock just once in a call, so to the other side that call happens all at once.
-pub fn publish_locks_once(edit writer: Writer<u8>) {
-  claim World.swap_for_spare.calls.size == 1
+// A skipped publish doesn't take it at all.
+pub fn publish_locks_once(edit writer: Writer<u8>) -> Transfer {
+  claim World.swap_for_spare.calls.size == if result is :skipped { 0 } else { 1 }
   claim never uses World except [World.swap_for_spare]
 
   writer.publish(World)

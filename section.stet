@@ -246,7 +246,15 @@ internal inline fn Section.each_run(self, since: Since, edit done: Progress, vis
 }
 
 // Whether this version has changed any block.
-pub inline fn Section.has_recent(self) -> Bool { @summary.any(marks => marks.recent != 0) }
+pub inline fn Section.has_recent(self) -> Bool {
+  claim result == not @is_clean(:previous, 0, section_blocks)
+
+  proof if @summary.find_where(marks => marks.recent != 0) is some(group) {
+    summary_leads_to_block(self, group)
+  }
+
+  @summary.any(marks => marks.recent != 0)
+}
 
 // Returns how many words `each_word` would visit.
 pub inline fn Section.word_count(self, since: Since) -> Size {

@@ -38,6 +38,16 @@ proof fn all_followed(now: Changes, before: Changes, newest: Changes, keep: Keep
   }
 }
 
+// A recent mark in one of a frame's sections is a record of a write.
+proof fn section_mark_is_recorded<T: Plain>(frame: Frame<T>, index: Int) {
+  require 0 <= index < frame.changes.sections.size
+  require not frame.changes.sections[index].is_clean(:previous, 0, section_blocks)
+
+  claim any block: Int { frame.records(:previous, block) }
+
+  prove any block in 0..section_blocks { frame.records(:previous, index * section_blocks + block) }
+}
+
 spec fn Frame.sends(self, since: Since, plan: Plan, at: Int) -> Bool {
   plan.is_whole or @changes.has(since, at)
 }

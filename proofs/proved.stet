@@ -8,6 +8,21 @@ spec fn Session.is_in_step(self) -> Bool {
     and is_version(spare, @published)
     and is_version(@reader.frame(), @published)
     and are_in_step(@writer.frame(), spare, @reader.frame(), @writes)
+    and @tracks_drops()
+}
+
+// After a drop, there's something to publish. Before one, the draft has all that was written.
+spec fn Session.tracks_drops(self) -> Bool {
+  size = @writer.items().size
+  if @writer.knows_of_drop() {
+    @has_unpublished_write() or size < @newest().size
+  } else if @has_unpublished_write() {
+    every write in @writes {
+      if @is_unpublished(write) { 0 <= write.start < size }
+    }
+  } else {
+    size == @newest().size
+  }
 }
 
 // Of the two finished copies, one has the version before the draft, and the other has its base.
@@ -130,6 +145,23 @@ proof fn marks_are_missed(newest: Frame<u8>, older: Frame<u8>, writes: [Write]) 
 
   claim every at in 0..newest.items.size {
     at < older.items.size and older.items[at] == newest.items[at] or newest.changes.has(since, at)
+  }
+}
+
+// What the writer looks at to skip a publish agrees with the history.
+proof fn writer_knows_idleness(session: Session) {
+  spec draft = session.writer.frame()
+  spec is_idle = not session.has_unpublished_write() and draft.items.size == session.newest().size
+
+  claim is_idle
+    == not (session.writer.knows_of_drop() or any block: Int { draft.records(:previous, block) })
+  claim if is_idle { draft.items == session.newest() }
+
+  unfold are_in_step(draft, session.host.buffer.frame(), session.reader.frame(), session.writes)
+  prove every write in session.writes {
+    if session.is_unpublished(write) and not session.writer.knows_of_drop() {
+      draft.records(:previous, write.start >> draft.changes.shift)
+    }
   }
 }
 

@@ -22,6 +22,16 @@ proof fn clearing_lowest_bit(word: u64, rest: u64) {
   }
 }
 
+// A group whose summary has a recent mark has a block with one.
+proof fn summary_leads_to_block(section: Section, group: Int) {
+  require 0 <= group < group_count and section.summary[group].recent != 0
+
+  spec at = group * 64 + section.summary[group].recent.trailing_zeros()
+  spec block = at * 64 + section.word(:previous, at).trailing_zeros()
+
+  claim 0 <= block < section_blocks and section.has(:previous, block)
+}
+
 // The summary's lowest bit leads to the group's first word that has a mark.
 proof fn finding_first_word(section: Section, since: Since, group: Int, from: Int) {
   require 0 <= group < group_count and section.is_clean(since, from * 64, group * 64 * 64)

@@ -8,6 +8,10 @@ internal spec fn Writer.frame(self) -> Frame<T> { @draft }
 
 internal spec fn Writer.item_size(self) -> ItemBytes { @item_bytes }
 
+internal spec fn Writer.skips_idle(self) -> Bool { @skip_idle_publishes }
+
+internal spec fn Writer.knows_of_drop(self) -> Bool { @has_dropped }
+
 internal spec fn Reader.frame(self) -> Frame<T> { @frame.value }
 
 internal spec fn Reader.has_refreshed(self) -> Bool { @has_looked }
