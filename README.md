@@ -57,7 +57,7 @@ Positions count items.
 | `writer.resize(size, filler)` | Drops items from the end, or adds copies of `filler` there. |
 | `writer.append(items)` | Adds items at the end. |
 | `writer.remove(at)` | Removes an item and returns it. The last item moves into the gap, as in a list's `swap_remove`. |
-| `writer.publish(port)` | Makes the next version. Returns `:patched(item_count)` or `:copied_whole`, which you may ignore. |
+| `writer.publish(port)` | Makes the next version. Returns `:patched(item_count)` or `:copied_whole`, which you may ignore. In a buffer that skips idle publishes, it may return `:skipped` instead. |
 | `reader.refresh(port)` | Moves to the newest version, without waiting for one. |
 | `reader.items()`, `reader.version()` | That version, which stays the same until the next `refresh`. |
 | `reader.changes()` | The ranges written between the last two refreshes, in order and merged, and cut off at the reader's size. After the first refresh, it's the whole state. |
@@ -68,8 +68,8 @@ power of two. Small blocks cost time: with 256 million of them, even a tiny publ
 
 **Publish from `main` or a thread of `cores.each`.** Inside a server's request, a pool's worker or
 `tasks.isolated`, Stet copies a value that's handed to other threads. The results are the same
-there, but every `publish` copies the whole state twice, even if it reports a patch. The reader can
-run in any of those at no such cost.
+there, but every `publish` that isn't skipped copies the whole state twice, even if it reports a
+patch. The reader can run in any of those at no such cost.
 
 demo/main.stet is a larger example, which walks Langton's ant over 16 million cells. To run it:
 
@@ -128,11 +128,40 @@ fn main() {
 **Each copy may keep room for up to four times the state.**
 - A copy that runs out of room at least doubles it, and may move to do so. That isn't reported.
 - If the state is under a quarter of a copy's room when a `publish` recycles that copy, its room is
-  cut to fit. Until then it keeps what it had. So all three have followed after three publishes with
+  cut to fit. Until then it keeps what it had. So all three have followed after three versions with
   refreshes between them, but a reader that stops refreshing keeps its copy however large it is.
 - The reader's list of ranges gives its room back in the same way, at a `refresh`.
 - The list that you pass to `new` becomes one of the copies. Any spare capacity that it came with
   isn't counted as room, so call `shrink_to_fit` first if it has much.
+
+## Skipping idle publishes
+By default every `publish` makes a version, so a program can count its ticks by them. If a paused
+simulation shouldn't make the display redraw, pass `skip_idle_publishes: true` to `new`. Then a
+publish is skipped if no item has been written or dropped since the last version:
+
+```stet
+import local/triplebuffer { TripleBuffer, Writer }
+
+locked port World = TripleBuffer<u8>
+
+fn main() {
+  sevens = List.filled(4096, u8(7))
+  with World = TripleBuffer.new(sevens, item_bytes: 1, skip_idle_publishes: true) {
+    var writer = Writer.open(World)
+    writer.set(10, 1)
+    Console.print("{writer.publish(World)}")  // patched(64)
+    Console.print("{writer.publish(World)}")  // skipped
+  }
+}
+```
+
+- A skipped publish makes no version, uses up no number, takes no lock and copies nothing. The
+  reader and later publishes get just what they would have got without it.
+- Writing the value that's already there counts, and so does adding items and dropping them again.
+  Writing or appending no items doesn't, and nor does resizing to the same size.
+- A state that has only shrunk is published, so that the reader gets its new size.
+- A skipped publish recycles no copy. So if a state shrinks and then rests, two of its copies keep
+  their room until there are more versions.
 
 ## Speed
 These are from bench/main.stet on four Xeon cores, with scattered 8-byte writes and a reader that
@@ -157,6 +186,9 @@ three copies and the display's picture are 1,024. bench/patterns.stet times othe
   more than a write: a recycled copy is lengthened first and then patched, and one core does the
   lengthening unless the state is twice that copy's room or more. Appending or removing one byte
   takes about 5 ns. bench/sizes.stet times these.
+- **Skipping adds no work to a write,** since `publish` looks at the record of changes that's kept
+  anyway. Only dropping items sets a flag. A skipped publish takes about 3 µs for each GiB of state,
+  with the default blocks.
 
 It keeps three copies of the state, six bits for each block (and at least 25 KB), and the reader's
 list of ranges. However many versions the reader skips, no history piles up.
@@ -165,6 +197,7 @@ list of ranges. However many versions the reader skips, no history piles up.
 **Proved,** in proved.stet, for a state of bytes of any size, with any block size. It makes the real
 calls, in any order, beside a plain history of every version and every write. Those calls include
 `resize`, `append` and `remove`, so **every promise in this list holds across changes of size.**
+They're all proved **both with `skip_idle_publishes` on and with it off.**
 - The reader always shows one published version, byte for byte, at that version's size. Writing,
   changing the size and publishing don't change what it shows.
 - `refresh` gives it the newest version, and never an older one than before.
@@ -174,18 +207,24 @@ calls, in any order, beside a plain history of every version and every write. Th
 - `resize`, `append` and `remove` do just what the table says. A position that comes back holds what
   was just added, and never what was dropped.
 - A write changes just the bytes that it names, and `range_to_edit` lends them as they were. After
-  `publish`, the writer carries on from exactly what it published.
+  `publish`, the writer carries on from exactly what it published. Even after a skipped one, the
+  newest version is exactly the writer's state.
+- A publish is skipped exactly when the choice is on, nothing was written since the last version,
+  and the size is still that version's. So the first publish after a write is never skipped.
+- A skipped publish changes nothing in the writer, the reader or the buffer, and takes no lock. Any
+  other publish makes one version.
 - Once both sides are open, neither can be opened again. A new reader shows version 0 and no ranges.
 - The default block is the largest power of two of items that fits in 64 bytes, or else one item.
-- `publish` reports a full copy exactly when the state is no larger than the missed bytes plus 128
-  for each missed range. Otherwise it reports how many items are in the blocks that the recycled
-  copy missed, up to the new size. `Frame.catch_up`, which does the patching, changes no others, on
-  one core or several, unless it moves the copy to a larger room.
+- Unless it's skipped, `publish` reports a full copy exactly when the state is no larger than the
+  missed bytes plus 128 for each missed range. Otherwise it reports how many items are in the blocks
+  that the recycled copy missed, up to the new size. `Frame.catch_up`, which does the patching,
+  changes no others, on one core or several, unless it moves the copy to a larger room.
 - By its own count, a recycled copy has room for at most four times the state. Recycling leaves a
   room alone if the state fits and fills a quarter of it, and at least doubles one that's too small.
-- `publish` and `refresh` each take the lock once, for a swap that neither allocates nor frees.
-  Neither swaps for a caller with another buffer's id. In a program with one thread and no isolated
-  task, the rest of what `refresh` does under the lock doesn't allocate or free either.
+- `refresh`, and a `publish` that isn't skipped, each take the lock once, for a swap that neither
+  allocates nor frees. Neither swaps for a caller with another buffer's id. In a program with one
+  thread and no isolated task, the rest of what `refresh` does under the lock doesn't allocate or
+  free either.
 - No write or `remove` within the state panics, and nor does growing to at most 2^48 items, which is
   a list's limit, or `refresh`, or `publish` for the first 2^62 versions. `set` and `write` never
   allocate.
@@ -213,10 +252,11 @@ calls, in any order, beside a plain history of every version and every write. Th
 - That real memory follows the size, and that neither small appends nor going back and forth between
   two sizes keeps moving a copy.
 - That a `refresh` on one of several plain threads allocates nothing under the lock.
+- That a skipped publish allocates nothing, even inside `tasks.isolated`.
 - That a large publish doesn't keep the reader waiting for the lock.
 - When a publish asks other cores for help, and that a small publish and its refresh are quick.
 
 The tests also compare the package with a plain model that keeps every version.
 
 **Checked at run time:** a position outside the state's current size panics, as does passing another
-buffer's port.
+buffer's port. A skipped publish doesn't use its port, so it can't notice that.
