@@ -15,6 +15,13 @@ fn memory_in_use() -> Int {
   runtime.read(:memory) else panic("the memory in use can't be read")
 }
 
+// The runtime also counts the freed blocks that it keeps for reuse, which can come to over 1 MiB.
+// It lets go of them once a second, so readings that are compared each have to wait for that.
+fn settled_memory() -> Int {
+  _ = tasks.sleep(2s)
+  memory_in_use()
+}
+
 fn append_batches(edit writer: Writer<u8>, edit reader: Reader<u8>) {
   began = Clock.monotonic()
   for count in 0..16_384 {
@@ -67,7 +74,7 @@ fn grow_and_shrink(first_size: Size, growth: Growth) -> (Int, Int) {
       reader.refresh(World)
     }
 
-    shrunk = memory_in_use()
+    shrunk = settled_memory()
     if reader.items() != writer.items() { fail Broken { rule: "a move lost items" } }
     (grown, shrunk)
   }
@@ -76,9 +83,8 @@ fn grow_and_shrink(first_size: Size, growth: Growth) -> (Int, Int) {
 fn check_that_memory_comes_back(first_size: Size, growth: Growth) {
   (grown, shrunk) = grow_and_shrink(first_size, growth)
 
-  // The runtime also counts the freed blocks that it keeps for reuse, which come to about 1 MiB.
-  // So what the buffer held is measured by what dropping it has freed.
-  dropped = memory_in_use()
+  // What the buffer held is measured by what dropping it has freed.
+  dropped = settled_memory()
   if grown - dropped < 63 << 20 { fail Broken { rule: "the state wasn't measured" } }
   if shrunk - dropped >= 1 << 20 { fail Broken { rule: "{growth}: memory wasn't given back" } }
 }
