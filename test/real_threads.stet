@@ -6,7 +6,15 @@ import triplebuffer { Reader, TripleBuffer, Writer }
 
 locked port World = TripleBuffer<u8>
 
-data Run { size: Size, last_version: Int, max_writes: Int = 20, is_resized: Bool = false }
+data Run {
+  size: Size,
+  last_version: Int,
+  max_writes: Int = 20,
+  is_resized: Bool = false,
+  // Whether each version is followed by an idle publish, in a buffer that skips those.
+  skips_idle: Bool = false,
+}
+
 data Broken { rule: Text }
 
 // If the size changes, it wavers from each version to the next, and jumps at every 100th.
@@ -38,7 +46,12 @@ fn write_versions(run: Run) {
   for version in 1..=run.last_version {
     writer.resize(run.size_at(version), u8.wrap(version))
     each_write(version, run, (start, end, value) => writer.range_to_edit(start, end).fill(value))
-    writer.publish(World)
+
+    // These panic, since after a failure the reader would go on waiting for the last version.
+    if writer.publish(World) is :skipped { panic("a change was skipped") }
+    if run.skips_idle and writer.publish(World) is not :skipped {
+      panic("an idle publish was made")
+    }
   }
 }
 
@@ -117,8 +130,8 @@ fn check_that_the_reader_is_not_held_up() {
   if times.all(taken => taken > 500us) { fail Broken { rule: "a publish held the reader up" } }
 }
 
-fn zeros(size: Size) -> TripleBuffer<u8> {
-  TripleBuffer.new(List.filled(size, u8(0)), item_bytes: 1)
+fn zeros(size: Size, skips_idle: Bool = false) -> TripleBuffer<u8> {
+  TripleBuffer.new(List.filled(size, u8(0)), item_bytes: 1, skip_idle_publishes: skips_idle)
 }
 
 fn main() {
@@ -130,8 +143,11 @@ fn main() {
     Run { size: (64 << 20) + 77, last_version: 1200, max_writes: 10_000 },
     Run { size: 20_001, last_version: 200_000, is_resized: true },
     Run { size: 64 << 20, last_version: 5000, is_resized: true },
+    // These are resized, so that even a version with no writes has a change to publish.
+    Run { size: 20_001, last_version: 200_000, is_resized: true, skips_idle: true },
+    Run { size: 256 << 20, last_version: 2000, is_resized: true, skips_idle: true },
   ] {
-    with World = zeros(run.size) {
+    with World = zeros(run.size, run.skips_idle) {
       cores.each(2, core => if core == 0 { write_versions(run) } else { read_versions(run) })
     }
   }
