@@ -194,64 +194,62 @@ It keeps three copies of the state, six bits for each block (and at least 25 KB)
 list of ranges. However many versions the reader skips, no history piles up.
 
 ## What's proved and what's tested
-**Proved,** in proved.stet, for a state of bytes of any size, with any block size. It makes the real
-calls, in any order, beside a plain history of every version and every write. Those calls include
-`resize`, `append` and `remove`, so **every promise in this list holds across changes of size.**
-They're all proved **both with `skip_idle_publishes` on and with it off.**
+**Proved,** for a state of bytes of any size, with any block size. proved.stet opens both sides, and
+then makes the real calls in any order. Those include `resize`, `append` and `remove`, so **every
+promise in this list holds across changes of size.** They're all proved **both with
+`skip_idle_publishes` on and with it off.**
 - The reader always shows one published version, byte for byte, at that version's size. Writing,
   changing the size and publishing don't change what it shows.
 - `refresh` gives it the newest version, and never an older one than before.
 - Its ranges cover every byte that's new or differs from its last look, which is all that a display
-  needs. They're exactly the blocks written since then, in skipped versions too, cut off at its
-  size, in order and merged. The first look covers everything.
+  needs. They're exactly the blocks written since then, even in versions that it never saw, cut off
+  at its size, in order and merged. The first look covers everything.
 - `resize`, `append` and `remove` do just what the table says. A position that comes back holds what
   was just added, and never what was dropped.
 - A write changes just the bytes that it names, and `range_to_edit` lends them as they were. After
   `publish`, the writer carries on from exactly what it published. Even after a skipped one, the
   newest version is exactly the writer's state.
-- A publish is skipped exactly when the choice is on, nothing was written since the last version,
-  and the size is still that version's. So the first publish after a write is never skipped.
+- A publish is skipped exactly when skipping is on, nothing was written since the last version, and
+  the size is still that version's. So the first publish after a write is never skipped.
 - A skipped publish changes nothing in the writer, the reader or the buffer, and takes no lock. Any
   other publish makes one version.
 - Once both sides are open, neither can be opened again. A new reader shows version 0 and no ranges.
 - The default block is the largest power of two of items that fits in 64 bytes, or else one item.
-- Unless it's skipped, `publish` reports a full copy exactly when the state is no larger than the
-  missed bytes plus 128 for each missed range. Otherwise it reports how many items are in the blocks
-  that the recycled copy missed, up to the new size. `Frame.catch_up`, which does the patching,
-  changes no others, on one core or several, unless it moves the copy to a larger room.
-- By its own count, a recycled copy has room for at most four times the state. Recycling leaves a
-  room alone if the state fits and fills a quarter of it, and at least doubles one that's too small.
+- Unless it's skipped, `publish` reports a full copy exactly when the bytes that the recycled copy
+  missed, plus 128 for each missed range, come to the state's size or more. Otherwise it reports how
+  many items are in the missed blocks, up to the new size.
+- A patch changes no other items, on one core or several, unless the copy has to move to grow.
+- A copy that has just been recycled has room for at most four times the state. Its room is left
+  alone if the state fits and fills at least a quarter of it, and at least doubles if it's too
+  small. This is the room that the package counts, and not measured memory.
 - `refresh`, and a `publish` that isn't skipped, each take the lock once, for a swap that neither
-  allocates nor frees. Neither swaps for a caller with another buffer's id. In a program with one
-  thread and no isolated task, the rest of what `refresh` does under the lock doesn't allocate or
-  free either.
-- No write or `remove` within the state panics, and nor does growing to at most 2^48 items, which is
-  a list's limit, or `refresh`, or `publish` for the first 2^62 versions. `set` and `write` never
-  allocate.
+  allocates nor frees. Neither swaps through another buffer's port, unless the two buffers drew the
+  same random number.
+- No valid write, `remove`, `resize`, `append`, `publish` or `refresh` panics, up to 2^48 items and
+  2^62 versions. `set` and `write` never allocate.
 
 **Where the proofs stop**
-- They take one whole call at a time. That stands for two threads, since a call's only use of what's
-  shared and changeable is its one swap. That last step is an argument, and not a proof, and it
-  relies on Stet's lock and `Frozen`.
-- The promises are proved for `u8` alone. Most claims on the generic code beneath them are also
-  proved for `F32`, which is the type that `stet prove --list-claims` names. To see those for `u8`,
-  run `stet prove proved.stet --list-claims`. The code never looks inside an item.
+- They take one whole call at a time. Two threads should get the same answers, since all that a call
+  shares is read-only, apart from its one swap under Stet's lock. That's an argument, not a proof.
+- The promises are proved for `u8` alone, though the code never looks inside an item. To list their
+  claims, run `stet prove proved.stet --list-claims`.
 - They say nothing of running out of memory, or of how long a call or a swap takes. The 128 is an
   estimate, from measurements.
-- They don't see the copies that Stet makes of a `Frozen`, or the memory in which it counts an
-  isolated task's references. So that a `publish` at a steady size copies no more than it reports is
-  only tested.
-- Stet won't grant that a `refresh` frees nothing under the lock in a program with several threads,
-  and no test can count frees there. The code is the same as for one thread.
+- They cover what `publish` reports, and not the copies that Stet may make when a value is handed
+  between threads. It's only tested that, at a steady size, a `publish` from `main` or `cores.each`
+  makes no such copy, wherever the reader runs.
+- Besides its swap, `refresh` takes a reference to its copy under the lock. That's proved not to
+  allocate or free only in a program with one thread and no isolated task. With several plain
+  threads, a test shows that it doesn't allocate, and nothing checks that it doesn't free. For an
+  isolated reader, it may do either.
 
 **Only tested**
 - Two threads at once: in simulated orders, and on real threads with up to 256 MiB of state.
-- Other item types, opening one side twice before the other is open, dropping a side, publishing
-  inside `tasks.isolated`, and that `TripleBuffer.new` doesn't panic.
-- That a publish from `main` or `cores.each` makes no fourth copy, wherever the reader runs.
-- That real memory follows the size, and that neither small appends nor going back and forth between
-  two sizes keeps moving a copy.
-- That a `refresh` on one of several plain threads allocates nothing under the lock.
+- Using one side, or opening it twice, before the other is open, and dropping a side.
+- Other item types, publishing inside `tasks.isolated`, and that `TripleBuffer.new` doesn't panic.
+- That real memory follows the size, and that small appends don't keep moving a copy. Nor does going
+  back and forth between two sizes, if the larger is at most four times the smaller. A wider swing
+  can move a copy at every publish.
 - That a skipped publish allocates nothing, even inside `tasks.isolated`.
 - That a large publish doesn't keep the reader waiting for the lock.
 - When a publish asks other cores for help, and that a small publish and its refresh are quick.
