@@ -145,3 +145,53 @@ test "a skipped publish allocates nothing, even inside tasks.isolated" {
     })
   }
 }
+
+test "a state that has shrunk to under a quarter makes versions until all three copies follow" {
+  (size, transfer) = each((1000, Transfer.patched(0)), (0, Transfer.copied_whole))
+  with World = skipping_buffer() {
+    var writer = Writer.open(World), reader = open_reader()
+    writer.resize(size, 0)
+    for version in 1..=3 {
+      expect writer.publish(World) == transfer
+      expect look(edit reader).is_empty()
+      expect reader.version() == version and reader.items() == sevens(size)
+    }
+
+    expect writer.publish(World) == :skipped
+    expect look(edit reader).is_empty() and reader.version() == 3
+  }
+}
+
+test "a state that has shrunk to exactly a quarter makes just one version" {
+  with World = skipping_buffer() {
+    var writer = Writer.open(World), reader = open_reader()
+    writer.resize(1024, 0)
+    expect writer.publish(World) == :patched(0)
+    expect look(edit reader).is_empty() and reader.version() == 1
+    for _ in 0..2 { expect writer.publish(World) == :skipped }
+  }
+}
+
+test "no publish is skipped until the reader hands back its large copy" {
+  with World = skipping_buffer() {
+    var writer = Writer.open(World), reader = open_reader()
+    writer.resize(1000, 0)
+    for _ in 0..5 { expect writer.publish(World) == :patched(0) }
+    expect look(edit reader).is_empty() and reader.version() == 5
+    expect writer.publish(World) == :patched(0)
+    expect writer.publish(World) == :skipped
+    expect look(edit reader).is_empty() and reader.version() == 6
+  }
+}
+
+test "room that the draft took and never published is given back too" {
+  with World = skipping_buffer() {
+    var writer = Writer.open(World), reader = open_reader()
+    writer.resize(20_000, 0)
+    writer.resize(4096, 0)
+    for _ in 0..2 { expect writer.publish(World) == :patched(0) }
+    expect writer.publish(World) == :skipped
+    expect look(edit reader).is_empty() and reader.version() == 2
+    expect writer.publish(World) == :skipped
+  }
+}

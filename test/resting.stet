@@ -1,0 +1,50 @@
+// Checks that real memory comes back to what a resting state needs. Every answer would still be
+// right if it didn't.
+import runtime
+import tasks
+import triplebuffer { Reader, TripleBuffer, Writer }
+
+locked port World = TripleBuffer<u8>
+
+const mib = 1 << 20
+
+data Broken { rule: Text }
+
+fn memory_in_use() -> Int {
+  _ = tasks.sleep(30ms)  // The runtime's sample may be 10 ms old.
+  runtime.read(:memory) else panic("the memory in use can't be read")
+}
+
+// The runtime also counts the freed blocks that it keeps for reuse. It lets go of them once a
+// second, so this may have to wait for that.
+fn check_memory_is_under(limit: Int, what: Str) {
+  for _ in 0..100 {
+    if memory_in_use() < limit { return }
+  }
+
+  fail Broken { rule: "{what} holds {memory_in_use() / mib} MiB" }
+}
+
+fn rest(edit writer: Writer<u8>, edit reader: Reader<u8>, rounds: Size) {
+  for _ in 0..rounds {
+    writer.publish(World)
+    reader.refresh(World)
+  }
+}
+
+fn check_a_state_that_shrinks() {
+  with World = TripleBuffer.new(List.filled(256 * mib, u8(7)), 1, skip_idle_publishes: true) {
+    var writer = Writer.open(World), reader = Reader.open(World)
+    reader.refresh(World)
+    writer.resize(4096, 0)
+    rest(edit writer, edit reader, 600)
+    check_memory_is_under(2 * mib, "a state that has shrunk")
+    if reader.version() != 3 {
+      fail Broken { rule: "it rests at version {reader.version()}" }
+    }
+
+    if reader.items() != writer.items() { fail Broken { rule: "a move lost items" } }
+  }
+}
+
+fn main() { check_a_state_that_shrinks() }
