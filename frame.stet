@@ -24,7 +24,7 @@ const rows_ahead = 4
 pub type Frame<T: Plain> {
   pub readonly items: List<T>,
   // How many items there's memory for, which a List doesn't say.
-  room: Size,
+  pub readonly room: Size,
   // In the writer's draft, this is the version that it will be published as.
   pub readonly version: Int,
   pub readonly base_version: Int,

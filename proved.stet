@@ -53,6 +53,12 @@ spec fn Session.has_unpublished_write(self) -> Bool {
 
 spec fn Session.newest(self) -> [u8] { @published.last() else [] }
 
+// Whether any of the three copies has room for more than four times the state.
+spec fn Session.has_excess_room(self) -> Bool {
+  most = 4 * @writer.items().size
+  @writer.frame().room > most or @host.buffer.frame().room > most or @reader.frame().room > most
+}
+
 spec fn has_write(writes: [Write], seen: Int, latest: Int, shift: BlockShift, block: Int) -> Bool {
   any write in writes {
     seen < write.version <= latest and touches(write.start, write.end, shift, block)
@@ -291,6 +297,23 @@ pub fn Session.refresh(edit self) {
   spec held = @reader.frame()
   proof if held.version < spare.version { marks_are_missed(spare, held, @writes) }
   with World = edit @host { @reader.refresh(World) }
+}
+
+// Whatever came before, three rounds with no writes bring every copy's room down, with skipping on
+// or off. With it on, the state then makes no more versions.
+pub fn rest(edit session: Session) -> Transfer {
+  proved require session.published.size < (1 << 62) - 3
+
+  claim not session.has_excess_room()
+  claim (result is :skipped) == session.writer.skips_idle()
+
+  _ = session.publish()
+  session.refresh()
+  _ = session.publish()
+  session.refresh()
+  _ = session.publish()
+  session.refresh()
+  session.publish()
 }
 
 // Each side takes the lock just once in a call, so to the other side that call happens all at once.

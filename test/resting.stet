@@ -1,5 +1,6 @@
 // Checks that real memory comes back to what a resting state needs. Every answer would still be
 // right if it didn't.
+import random
 import runtime
 import tasks
 import triplebuffer { Reader, TripleBuffer, Writer }
@@ -47,4 +48,37 @@ fn check_a_state_that_shrinks() {
   }
 }
 
-fn main() { check_a_state_that_shrinks() }
+// Returns a size from 4 KiB to 32 MiB.
+fn draw_size(edit rng: random.Rng) -> Size { (32 * mib) >> rng.below(14) }
+
+fn check_a_drawn_history(seed: u64, skip_idle_publishes: Bool) {
+  var rng = random.new(seed)
+  initial = List.filled(draw_size(edit rng), u8(7))
+  with World = TripleBuffer.new(initial, 1, skip_idle_publishes: skip_idle_publishes) {
+    var writer = Writer.open(World), reader = Reader.open(World)
+    for _ in 0..rng.below(12) {
+      match rng.below(3) {
+        0 => writer.resize(draw_size(edit rng), 1)
+        1 => _ = writer.publish(World)
+        else => reader.refresh(World)
+      }
+    }
+
+    // Each of the three copies may keep room for four times the state.
+    rest(edit writer, edit reader, 3)
+    check_memory_is_under(12 * writer.items().size + 2 * mib, "history {seed}")
+    if (writer.publish(World) is :skipped) != skip_idle_publishes {
+      fail Broken { rule: "history {seed} didn't come to rest" }
+    }
+
+    if reader.items() != writer.items() { fail Broken { rule: "history {seed} lost items" } }
+  }
+}
+
+fn main() {
+  for seed in 0..100 {
+    check_a_drawn_history(u64(seed), skip_idle_publishes: seed % 2 == 0)
+  }
+
+  check_a_state_that_shrinks()
+}

@@ -18,11 +18,25 @@ type Step =
 // `is_written` is as long as the state has ever been, since dropping an item doesn't undo a write.
 type Version { items: List<u8>, is_written: List<Bool> }
 
-type Model { draft: Version, published: List<Version>, seen: Int? = none, spare: Int = 0 }
+// How many items each of the three copies has room for.
+data Rooms { draft: Size, spare: Size, held: Size }
+
+type Model {
+  draft: Version,
+  published: List<Version>,
+  rooms: Rooms,
+  seen: Int? = none,
+  spare: Int = 0,
+}
 
 fn Model.new(items: [u8]) -> Model {
   first = Version { items, is_written: List.filled(items.size, false) }
-  Model { draft: first, published: [first] }
+  rooms = Rooms { draft: items.size, spare: items.size, held: items.size }
+  Model { draft: first, published: [first], rooms }
+}
+
+fn Model.make_room(edit self, size: Size) {
+  if size > @rooms.draft { @rooms.draft = max(size, 2 * @rooms.draft) }
 }
 
 fn Model.published_size(self) -> Size { @published[@published.size - 1].items.size }
@@ -34,6 +48,7 @@ fn Model.write(edit self, start: Int, end: Int, value: u8) {
 
 fn Model.resize(edit self, size: Size, filler: u8) {
   start = @draft.items.size
+  @make_room(size)
   @draft.items.truncate(size)
   @draft.items.grow_to(size, filler)
   @draft.is_written.grow_to(size, false)
@@ -65,7 +80,13 @@ fn Model.is_idle(self) -> Bool {
 
 // Publishes the draft, and returns how the spare copy has to be brought up to date.
 fn Model.publish(edit self, block_size: Size, item_bytes: Int, skips_idle: Bool) -> Transfer {
-  if skips_idle and @is_idle() { return :skipped }
+  size = @draft.items.size
+  has_excess_room = [@rooms.draft, @rooms.spare, @rooms.held].any(room => room > 4 * size)
+  if skips_idle and @is_idle() and not has_excess_room { return :skipped }
+  swap(edit @rooms.draft, edit @rooms.spare)
+  @make_room(size)
+  if @rooms.draft > 4 * size { @rooms.draft = size }
+
   @published.push(@draft)
   @draft.is_written.fill(false)
   missed = @missed_by(@spare, block_size)
@@ -90,7 +111,11 @@ fn Model.refresh(edit self, block_size: Size) -> List<Bool> {
   }
 
   held = @seen else 0
-  if @spare > held { @spare = held }
+  if @spare > held {
+    @spare = held
+    swap(edit @rooms.spare, edit @rooms.held)
+  }
+
   @seen = @published.size - 1
   is_due
 }
@@ -156,6 +181,7 @@ fn compare(first_size: Size, block_size: BlockSize, steps: [Step], skips_idle: B
         :append(count, first) => {
           items = List.filled_by(count, n => first +% u8(n))
           writer.append(items)
+          model.make_room(size + items.size)
           for n, item in items { model.resize(size + n + 1, item) }
         }
         :remove(from_end) => {
@@ -289,4 +315,16 @@ test "it agrees over long runs that are mostly idle, and skip those publishes" {
   })
 
   compare(each(0, 300), each(1, 16), steps, skips_idle: true)
+}
+
+// The sizes are far apart, so a copy that isn't recycled often has too much room.
+test "it agrees when a state keeps shrinking and resting, and skips idle publishes" {
+  refresh_one_in = each(2, 8, 60)
+  var rng = random.new(u64(refresh_one_in))
+  steps = List.filled_by(600, _ => {
+    if rng.below(refresh_one_in) == 0 { return Step.refresh }
+    if rng.below(4) == 0 { Step.resize(u16(512 >> rng.below(11)), 1) } else { Step.publish }
+  })
+
+  compare(512, each(1, 16), steps, skips_idle: true)
 }
