@@ -1,10 +1,7 @@
 # Notes
 
 ## Open questions about the spec
-- Should a buffer that skips idle publishes skip one when the state has only shrunk? The ticket
-  skips when nothing was written, and dropping an item isn't a write. But the writer would then
-  carry on from a state that it hasn't published, against rule 4, and the reader would show the
-  dropped items for as long as the pause lasts. So that publish makes a version, with no ranges.
+None.
 
 ## Rules that must always hold
 1. The reader sees one complete published version, byte for byte, and its size too: never a mix of
@@ -27,6 +24,10 @@
    back and forth across one size doesn't keep moving it.
 9. A skipped publish changes nothing for either side. It takes no lock, and copies nothing.
 10. The first publish after a write is never skipped, even if what was written has been dropped.
+11. While a state rests, and both sides go on publishing and refreshing, memory comes back to what
+    that state needs, with skipping on or off.
+12. With skipping on, such a state soon stops making versions. Three rounds of publish and refresh
+    are enough.
 
 ## Other rules
 - The state is a list of any plain type, and positions count items. With `u8`, an item is a byte.
@@ -36,7 +37,8 @@
 - Dropping an item isn't a write, and doesn't undo one: what's left of its block is still reported.
 - A copy's move to other memory isn't reported.
 - Publishing with no writes still makes a new version, which has no changed ranges. A buffer that
-  was made to skip idle publishes skips it, unless an item was dropped since the last version.
+  was made to skip idle publishes skips it, unless an item was dropped since the last version, or
+  one of the three copies has room for more than four times the state.
 - Publishing an empty state reports a full copy, since no patch is cheaper, unless it's skipped.
 - A full copy doesn't widen the ranges that the reader is given.
 - Before its first `refresh`, the reader shows version 0 and no ranges.

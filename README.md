@@ -137,7 +137,8 @@ fn main() {
 ## Skipping idle publishes
 By default every `publish` makes a version, so a program can count its ticks by them. If a paused
 simulation shouldn't make the display redraw, pass `skip_idle_publishes: true` to `new`. Then a
-publish is skipped if no item has been written or dropped since the last version:
+publish is skipped if no item has been written or dropped since the last version, and no copy has
+room for more than four times the state:
 
 ```stet
 import local/triplebuffer { TripleBuffer, Writer }
@@ -160,8 +161,11 @@ fn main() {
 - Writing the value that's already there counts, and so does adding items and dropping them again.
   Writing or appending no items doesn't, and nor does resizing to the same size.
 - A state that has only shrunk is published, so that the reader gets its new size.
-- A skipped publish recycles no copy. So if a state shrinks and then rests, two of its copies keep
-  their room until there are more versions.
+- A copy only gives its room back when a publish recycles it. So while any of the three has room for
+  more than four times the state, an idle publish is an ordinary one, and makes a version with no
+  ranges. Three rounds of `publish` and `refresh` are enough to end that.
+- **A reader that holds such a copy and never refreshes keeps every publish from being skipped.** So
+  does one that was dropped with it, or was never opened.
 
 ## Speed
 These are from bench/main.stet on four Xeon cores, with scattered 8-byte writes and a reader that

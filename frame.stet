@@ -28,6 +28,10 @@ pub type Frame<T: Plain> {
   // In the writer's draft, this is the version that it will be published as.
   pub readonly version: Int,
   pub readonly base_version: Int,
+  // The room of the other two copies. Only a draft's room changes, so these stay true for as long
+  // as this frame is the draft, and the writer needs no lock to know them.
+  pub readonly previous_room: Size,
+  pub readonly base_room: Size,
   pub readonly changes: Changes,
   // The latest writes, each of which began where the one before it ended. They only go into
   // `changes` when the run ends, so a loop over neighbors costs one comparison for each.
@@ -92,7 +96,17 @@ pub fn Frame.new(take items: List<T>, shift: BlockShift, line_items: LineItems) 
   }
 
   changes = Changes.new(items.size, shift)
-  Frame { room: items.size, items, version: 0, base_version: 0, changes, line_items }
+  room = items.size
+  Frame {
+    items,
+    room,
+    version: 0,
+    base_version: 0,
+    previous_room: room,
+    base_room: room,
+    changes,
+    line_items,
+  }
 }
 
 // Returns a frame with no items, to stand in for one that's being swapped.
@@ -227,6 +241,11 @@ pub fn Frame.has_writes(self) -> Bool {
   @run_start < @run_end or @changes.sections.any(section => section.has_recent())
 }
 
+// Whether a draft, or one of the other two copies, has room that recycling it would give back.
+pub fn Frame.finds_excess_room(self) -> Bool {
+  4 * @items.size < max(@room, max(@previous_room, @base_room))
+}
+
 // Makes a draft ready to be published.
 pub fn Frame.finish(edit self) {
   claim @extends(old self, 0, 0) and identical(@items, old @items) and @is_finished()
@@ -257,6 +276,8 @@ pub fn Frame.catch_up(edit self, newest: Frame<T>, item_bytes: ItemBytes) -> Tra
 
   claim @version == newest.version + 1 and @items.size == newest.items.size
   claim @base_version == if missed is :previous { newest.base_version } else { newest.version - 1 }
+  claim @previous_room == newest.room
+  claim @base_room == if missed is :previous { newest.base_room } else { newest.previous_room }
   claim @changes.shift == newest.changes.shift
 
   // A copy keeps at most four times the room that it needs. Otherwise it only moves if it's full.
@@ -300,6 +321,8 @@ pub fn Frame.catch_up(edit self, newest: Frame<T>, item_bytes: ItemBytes) -> Tra
   item_count = newest.send_sections(edit @items, edit @changes.sections, since, plan, keep)
   proof all_followed(@changes, before, newest.changes, keep)
   @base_version = base_version
+  @base_room = if since is :previous { newest.base_room } else { newest.previous_room }
+  @previous_room = newest.room
   @version = newest.version + 1
   if plan.is_whole { :copied_whole } else { :patched(item_count) }
 }

@@ -57,7 +57,8 @@ pub port type TripleBuffer<T: Plain> {
 
 // Returns a buffer whose version 0 is `initial`. By default, a block is as many items as fit in a
 // cache line. `item_bytes` affects only speed, and how closely ranges fit the changes. With
-// `skip_idle_publishes`, a publish makes a version only if an item was written or dropped.
+// `skip_idle_publishes`, a publish makes a version only if an item was written or dropped, or a
+// copy has room to give back.
 pub fn TripleBuffer.new(
   take initial: List<T>,
   item_bytes: ItemBytes,
@@ -205,10 +206,10 @@ inline fn Writer.truncate(edit self, size: Size) {
 }
 
 // Makes the state so far the newest version, and brings a recycled copy up to date to carry on in.
-// If the buffer skips idle publishes, and no item was written or dropped since the last version, it
-// only returns `:skipped`.
+// If the buffer skips idle publishes, no item was written or dropped since the last version, and no
+// copy has room for more than four times the state, it only returns `:skipped`.
 pub fn Writer.publish(edit self, buffer: port TripleBuffer<T>) -> ignorable Transfer {
-  if @skip_idle_publishes and not @has_dropped and not @draft.has_writes() { return :skipped }
+  if @skip_idle_publishes and @is_idle() { return :skipped }
   @has_dropped = false
   @draft.finish()
 
@@ -222,6 +223,11 @@ pub fn Writer.publish(edit self, buffer: port TripleBuffer<T>) -> ignorable Tran
 
   @draft = recycled.into_owned()
   @draft.catch_up(newest, @item_bytes)
+}
+
+// Whether a publish would have no change to show, and no copy is waiting to give back its room.
+inline fn Writer.is_idle(self) -> Bool {
+  not @has_dropped and not @draft.finds_excess_room() and not @draft.has_writes()
 }
 
 // The side that looks at the state. What it shows stays the same until the next `refresh`.

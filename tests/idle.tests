@@ -111,12 +111,14 @@ test "a buffer that wasn't asked to skip makes a version for every publish" {
 test "a state that has only shrunk is published, though nothing was written" {
   with World = skipping_buffer() {
     var writer = Writer.open(World), reader = open_reader()
-    for index, size in [4095, 1000, 0] {
+    for (size, last_version) in [(4095, 1), (1000, 4), (0, 7)] {
       if size == 4095 { writer.remove(size) } else { writer.resize(size, 0) }
-      expect writer.publish(World) == if size == 0 { :copied_whole } else { :patched(0) }
-      expect writer.publish(World) == :skipped
-      expect look(edit reader).is_empty() and reader.items() == sevens(size)
-      expect reader.version() == index + 1
+      for version in reader.version() + 1..=last_version {
+        expect writer.publish(World) == if size == 0 { :copied_whole } else { :patched(0) }
+        if version == last_version { expect writer.publish(World) == :skipped }
+        expect look(edit reader).is_empty() and reader.items() == sevens(size)
+        expect reader.version() == version
+      }
     }
   }
 }

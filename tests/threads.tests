@@ -134,3 +134,32 @@ test "the reader sees each version at its own size, however the two sides interl
     })
   }
 }
+
+fn shrunk_state_at(version: Int) -> List<Int> {
+  List.filled(if version == 0 { size } else { 2 }, 7)
+}
+
+// Shrinks the state to under a quarter, and then only publishes.
+fn shrink_and_rest() {
+  var writer = Writer.open(World), has_skipped = false
+  writer.resize(2, 0)
+  for round in 0..last_version {
+    is_skipped = writer.publish(World) is :skipped
+
+    // Each of the three copies needs a publish to recycle it, and then none has room to give back.
+    expect if is_skipped { round >= 3 } else { not has_skipped }
+    has_skipped = is_skipped
+  }
+}
+
+test "a shrunk state rests only once all copies follow, however the two sides interleave" {
+  with World = TripleBuffer.new(shrunk_state_at(0), item_bytes: 8, skip_idle_publishes: true) {
+    simulate(only: [], () => {
+      _ = cores.map([true, false], is_writer => if is_writer {
+        shrink_and_rest()
+      } else {
+        read_versions(shrunk_state_at)
+      })
+    })
+  }
+}
