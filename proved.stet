@@ -241,7 +241,8 @@ pub fn Session.publish(edit self) -> Transfer {
   claim (result is :skipped)
     == (@writer.skips_idle()
       and not (old self).has_unpublished_write()
-      and size == (old self).newest().size)
+      and size == (old self).newest().size
+      and not (old self).has_excess_room())
 
   // Rule 9: a skipped publish changes nothing for either side.
   claim if result is :skipped { identical(self, old self) }
@@ -260,6 +261,13 @@ pub fn Session.publish(edit self) -> Transfer {
     == (result is not :skipped and size * item_bytes <= missed * item_bytes + ranges * 128)
   claim if result is :patched(count) { count == missed }
 
+  // Rule 7: the draft is swapped for the spare copy, which gives back any excess room.
+  claim if result is not :skipped {
+    @host.buffer.frame().room == (old @writer).frame().room
+      and @host.buffer.frame().version > @reader.version()
+      and @writer.frame().room <= 4 * size
+  }
+
   spec before = self
   proof unfold are_in_step(@writer.frame(), @host.buffer.frame(), @reader.frame(), @writes)
   proof writer_knows_idleness(before)
@@ -274,6 +282,8 @@ pub fn Session.publish(edit self) -> Transfer {
 
 pub fn Session.refresh(edit self) {
   spec seen = (old @reader).version()
+  spec spare = (old @host).buffer.frame()
+  spec held = (old @reader).frame()
 
   // Rule 2: the reader gets the newest version, and never an older one than before.
   claim @reader.version() == @published.size - 1 and @reader.version() >= seen
@@ -293,8 +303,10 @@ pub fn Session.refresh(edit self) {
   claim never panics
   claim @published == old @published and @writes == old @writes and identical(@writer, old @writer)
 
-  spec spare = @host.buffer.frame()
-  spec held = @reader.frame()
+  // The two finished copies keep their room, and trade places if the spare one is newer.
+  claim (@reader.frame().room, @host.buffer.frame().room)
+    == if held.version < spare.version { (spare.room, held.room) } else { (held.room, spare.room) }
+
   proof if held.version < spare.version { marks_are_missed(spare, held, @writes) }
   with World = edit @host { @reader.refresh(World) }
 }

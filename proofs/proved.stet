@@ -9,6 +9,14 @@ spec fn Session.is_in_step(self) -> Bool {
     and is_version(@reader.frame(), @published)
     and are_in_step(@writer.frame(), spare, @reader.frame(), @writes)
     and @tracks_drops()
+    and knows_room(@writer.frame(), spare)
+    and knows_room(@writer.frame(), @reader.frame())
+}
+
+// Whether the draft has the right room for one of the other two copies.
+spec fn knows_room(draft: Frame<u8>, other: Frame<u8>) -> Bool {
+  (if other.version == draft.version - 1 { other.room == draft.previous_room })
+    and if other.version == draft.base_version { other.room == draft.base_room }
 }
 
 // After a drop, there's something to publish. Before one, the draft has all that was written.
