@@ -3,7 +3,7 @@
 import random
 import runtime
 import tasks
-import triplebuffer { Reader, TripleBuffer, Writer }
+import triplebuffer { Range, Reader, TripleBuffer, Writer }
 
 locked port World = TripleBuffer<u8>
 
@@ -48,6 +48,25 @@ fn check_a_state_that_shrinks() {
   }
 }
 
+fn cut_list(first_size: Size, size: Size) -> List<u8> {
+  var items = List.filled(first_size, u8(7))
+  items.truncate(size)
+  items
+}
+
+fn check_a_list_with_spare_capacity() {
+  with World = TripleBuffer.new(cut_list(256 * mib, 4096), 1, skip_idle_publishes: true) {
+    check_memory_is_under(2 * mib, "a buffer made from a cut list")
+    var writer = Writer.open(World), reader = Reader.open(World)
+    if writer.publish(World) is not :skipped { fail Broken { rule: "a new buffer isn't idle" } }
+    reader.refresh(World)
+    if reader.changes() != [Range { start: 0, end: 4096 }]
+        or reader.items() != List.filled(4096, u8(7)) {
+      fail Broken { rule: "the first look isn't the whole list" }
+    }
+  }
+}
+
 // Returns a size from 4 KiB to 32 MiB.
 fn draw_size(edit rng: random.Rng) -> Size { (32 * mib) >> rng.below(14) }
 
@@ -81,4 +100,5 @@ fn main() {
   }
 
   check_a_state_that_shrinks()
+  check_a_list_with_spare_capacity()
 }
