@@ -72,8 +72,10 @@ fn draw_size(edit rng: random.Rng) -> Size { (32 * mib) >> rng.below(14) }
 
 fn check_a_drawn_history(seed: u64, skip_idle_publishes: Bool) {
   var rng = random.new(seed)
-  initial = List.filled(draw_size(edit rng), u8(7))
+  size = draw_size(edit rng)
+  initial = cut_list(max(size, draw_size(edit rng)), size)
   with World = TripleBuffer.new(initial, 1, skip_idle_publishes: skip_idle_publishes) {
+    check_memory_is_under(3 * size + 2 * mib, "the new buffer of history {seed}")
     var writer = Writer.open(World), reader = Reader.open(World)
     for _ in 0..rng.below(12) {
       match rng.below(3) {
