@@ -131,8 +131,8 @@ fn main() {
   cut to fit. Until then it keeps what it had. So all three have followed after three versions with
   refreshes between them, but a reader that stops refreshing keeps its copy however large it is.
 - The reader's list of ranges gives its room back in the same way, at a `refresh`.
-- The list that you pass to `new` becomes one of the copies. Any spare capacity that it came with
-  isn't counted as room, so call `shrink_to_fit` first if it has much.
+- `new` makes three copies that just fit, and frees the list that you pass, with any spare capacity.
+  It does that after the first copy, so it never holds four.
 
 ## Skipping idle publishes
 By default every `publish` makes a version, so a program can count its ticks by them. If a paused

@@ -70,11 +70,21 @@ pub fn TripleBuffer.new(
   // A default that isn't a power of two is rounded down to one.
   shift = (block_size else line_items).bit_width() - 1
   id = Random.below(Int.max_value())
-  draft = Frame.first_draft(parallel.map(initial, item => item), shift, line_items)
-  held = Frozen.of(Frame.new(parallel.map(initial, item => item), shift, line_items))
-  reader = Reader { buffer_id: id, frame: held, placeholder: Frozen.of(Frame<T>.empty()) }
 
-  // A list of zeros has no memory until it's written to. As the spare, it gets that on all cores.
+  // A list doesn't say if it has spare capacity, so it's always replaced. `shrink_to_fit` would do
+  // that on one core. This comes first, so that there are never four copies.
+  initial = parallel.map(initial, item => item)
+
+  // Cores that fill the same list wait for the same new pages, so these two are filled side by
+  // side.
+  (draft_items, held_items) = parallel.both_complete(
+    () => parallel.map(initial, item => item),
+    () => parallel.map(initial, item => item),
+  )
+
+  draft = Frame.first_draft(draft_items, shift, line_items)
+  held = Frozen.of(Frame.new(held_items, shift, line_items))
+  reader = Reader { buffer_id: id, frame: held, placeholder: Frozen.of(Frame<T>.empty()) }
   spare = Frozen.of(Frame.new(initial, shift, line_items))
   writer = Writer { buffer_id: id, draft, item_bytes, skip_idle_publishes }
   TripleBuffer { id, spare, held, unopened_writer: writer, unopened_reader: reader }
