@@ -67,6 +67,30 @@ fn check_a_list_with_spare_capacity() {
   }
 }
 
+fn write_every_other_byte(edit writer: Writer<u8>, edit reader: Reader<u8>) {
+  for at in 0..writer.items().size by 2 { writer.set(at, 1) }
+  writer.publish(World)
+  reader.refresh(World)
+  if reader.changes().size != 33_554_432 { fail Broken { rule: "a burst lost ranges" } }
+}
+
+fn check_a_burst_of_ranges() {
+  with World = TripleBuffer.new(List.filled(64 * mib, u8(7)), item_bytes: 1, block_size: 1) {
+    var writer = Writer.open(World), reader = Reader.open(World)
+    reader.refresh(World)
+    _ = tasks.sleep(2s)  // Blocks that are kept for reuse would make the limit looser.
+    before = memory_in_use()
+    write_every_other_byte(edit writer, edit reader)
+    for _ in 0..100 {
+      reader.refresh(World)
+      if not reader.changes().is_empty() { fail Broken { rule: "an idle look has ranges" } }
+    }
+
+    check_memory_is_under(before + 2 * mib, "a buffer that had a burst")
+    write_every_other_byte(edit writer, edit reader)
+  }
+}
+
 // Returns a size from 4 KiB to 32 MiB.
 fn draw_size(edit rng: random.Rng) -> Size { (32 * mib) >> rng.below(14) }
 
@@ -103,4 +127,5 @@ fn main() {
 
   check_a_state_that_shrinks()
   check_a_list_with_spare_capacity()
+  check_a_burst_of_ranges()
 }
