@@ -41,6 +41,8 @@
 - An item counts as changed once it's written, added or passed to `range_to_edit`, even if its value
   stays the same.
 - Dropping an item isn't a write, and doesn't undo one: what's left of its block is still reported.
+- The reader's list of ranges is cut to fit at the 100th refresh in a row with under half as many
+  ranges as the most that it has had since it was last cut.
 - A copy's move to other memory isn't reported.
 - Publishing with no writes still makes a new version, which has no changed ranges. A buffer that
   was made to skip idle publishes skips it, unless an item was dropped since the last version, or

@@ -130,7 +130,9 @@ fn main() {
 - If the state is under a quarter of a copy's room when a `publish` recycles that copy, its room is
   cut to fit. Until then it keeps what it had. So all three have followed after three versions with
   refreshes between them, but a reader that stops refreshing keeps its copy however large it is.
-- The reader's list of ranges gives its room back in the same way, at a `refresh`.
+- The reader's list of ranges gives its room back in the same way, at a `refresh`. At any size, it's
+  also cut to fit by the 100th refresh in a row that fills under a quarter of it. Refreshes that
+  find no new version count.
 - `new` makes three copies that just fit, and frees the list that you pass, with any spare capacity.
   It does that after the first copy, so it never holds four.
 

@@ -250,7 +250,16 @@ pub unique type Reader<T: Plain> {
   changed: List<Range> = [],
   // The size of the largest state whose ranges `changed` may still have room for.
   largest_size: Size = 0,
+  // The most ranges that `changed` has had since it last gave memory back. A full list doubles its
+  // room, so it has room for up to twice as many.
+  most_ranges: Size = 0,
+  // How many refreshes in a row have had under half that many.
+  sparse_looks: Int where 0 <= it < max_sparse_looks = 0,
 }
+
+// The reader's list of ranges is cut to fit after this many refreshes that leave most of it unused.
+// Cutting it at once would have a display that's faster than the writer grow it for every version.
+const max_sparse_looks = 100
 
 pub fn Reader.open(buffer: port TripleBuffer<T>) -> Reader<T> fails AlreadyOpen {
   buffer.take_reader() else fail AlreadyOpen.reader
@@ -273,6 +282,8 @@ pub fn Reader.refresh(edit self, buffer: port TripleBuffer<T>) {
   } else if @frame.version > seen_version {
     @frame.list_changes_since(seen_version, edit @changed)
   }
+
+  @fit_changes()
 }
 
 // Empties the list of ranges. Like a copy, it gives its memory back once the state is much smaller.
@@ -281,9 +292,23 @@ inline fn Reader.clear_changes(edit self) {
   if 4 * size < @largest_size {
     @changed = []
     @largest_size = size
+    @most_ranges = 0
   } else {
     @changed.clear()
     @largest_size = max(@largest_size, size)
+  }
+}
+
+// Gives back the list's spare room once the ranges have been few for long enough.
+inline fn Reader.fit_changes(edit self) {
+  count = @changed.size
+  if 2 * count >= @most_ranges {
+    (@most_ranges, @sparse_looks) = (max(@most_ranges, count), 0)
+  } else if @sparse_looks + 1 < max_sparse_looks {
+    @sparse_looks += 1
+  } else {
+    @changed.shrink_to_fit()
+    (@most_ranges, @sparse_looks) = (count, 0)
   }
 }
 
