@@ -66,14 +66,73 @@ Changes are tracked in blocks, which are a 64-byte cache line by default, so a r
 some neighbors of what was written. Pass `block_size: 1` to `new` for exact ranges, or any other
 power of two. Small blocks cost time: with 256 million of them, even a tiny publish takes 0.4 ms.
 
-**Publish from `main` or a thread of `cores.each`.** Inside a server's request, a pool's worker or
-`tasks.isolated`, Stet copies a value that's handed to other threads. The results are the same
-there, but every `publish` that isn't skipped copies the whole state twice, even if it reports a
-patch. The reader can run in any of those at no such cost.
+**Publish from `main` or a thread of `cores.each`.** Inside a server's request, **a server's
+background job** (`router.background`), a pool's worker or `tasks.isolated`, Stet copies a value
+that's handed to other threads. The results are the same there, but every `publish` that isn't
+skipped copies the whole state twice, even if it reports a patch. For 64 MiB that's about 75 ms, in
+place of microseconds. The reader can run in any of those at no such cost.
+[In a server](#in-a-server) shows where to put a simulation.
 
 demo/main.stet is a larger example, which walks Langton's ant over 16 million cells. To run it:
 
     stet build demo/main.stet -o tmp/demo && tmp/demo
+
+## In a server
+Give the simulation a thread of its own, **beside `http.serve` and not in `router.background`.**
+This one drops a grain of sand on 64 MiB of cells for each version:
+
+```stet
+import cores
+import settings
+import tasks
+import local/triplebuffer { Reader, TripleBuffer, Writer }
+import server/auth
+import server/http { Anyone }
+import server/mailbox
+import server/verbs { Verbs }
+
+locked port Sand = TripleBuffer<u32>
+locked port Looks = mailbox.Mailbox<(), Text>
+
+fn drop_grains() {
+  var writer = Writer.open(Sand)
+  while tasks.sleep(1ms) is :woke and not http.is_stopping() {
+    at = Random.below(writer.items().size)
+    writer.set(at, writer.items()[at] + 1)
+    writer.publish(Sand)
+  }
+}
+
+// There's only one reader, so this task keeps it, and each request asks it to look.
+fn answer_looks() {
+  var reader = Reader.open(Sand) catch e { panic("{e}") }
+  mailbox.serve(Looks, _ => {
+    reader.refresh(Sand)
+    "version {reader.version()} has {reader.items().sum(grains => Int(grains))} grains"
+  })
+}
+
+fn serve() {
+  port = settings.port("PORT") else 8080
+  http.serve("127.0.0.1", port, http.Config {}, auth.no_sign_in, http.json_errors, router => {
+    router.read("GET /", (_: Anyone) => http.text(200, mailbox.call(Looks, (), is_read_only: true)))
+  })
+}
+
+fn main() {
+  cells = List.filled(16 << 20, u32(0))
+  with Sand = TripleBuffer.new(cells, item_bytes: 4), Looks = mailbox.new() {
+    cores.each(2, core => if core == 0 {
+      tasks.cancel_when(serve, answer_looks)
+    } else {
+      drop_grains()
+    })
+  }
+}
+```
+
+`curl localhost:8080` then prints a line such as `version 1830 has 1830 grains`. The server doesn't
+restart this thread as it would a background job, so a panic there ends the process.
 
 ## Changing the size
 The size is part of a version, so the reader's changes only at a `refresh`. An added item counts as
@@ -251,6 +310,7 @@ promise in this list holds across changes of size.** They're all proved **both w
 
 **Only tested**
 - Two threads at once: in simulated orders, and on real threads with up to 256 MiB of state.
+- The server above, whose requests see whole versions while no publish copies the state.
 - Using one side, or opening it twice, before the other is open, and dropping a side.
 - Other item types, publishing inside `tasks.isolated`, and that `TripleBuffer.new` doesn't panic.
 - That real memory follows the size, and that small appends don't keep moving a copy. Nor does going
