@@ -21,7 +21,7 @@
 5. A recycled copy is sent only the ranges that it missed, cut off at the new size, unless a full
    copy is cheaper. A change of size doesn't itself call for one. Inside a server's request or
    background job, a worker or `tasks.isolated`, a publish must be right, but may copy the whole
-   state.
+   state. So may one in a build for JavaScript, such as a script, or for Go.
 6. Neither side holds the other up: the lock is held only to swap two pointers, and to give the
    reader one of them. No copy is grown, shrunk or moved while it's held. For a reader on a plain
    thread, nothing is allocated or freed under it.

@@ -73,6 +73,12 @@ skipped copies the whole state twice, even if it reports a patch. For 64 MiB tha
 place of microseconds. The reader can run in any of those at no such cost.
 [In a server](#in-a-server) shows where to put a simulation.
 
+**In JavaScript and Go, every `publish` that isn't skipped copies the whole state,** wherever it's
+called, and whatever it reports. That's a program built as a script (`--js`), a web page, and a
+library built with `--lib js` or `--lib go`. Stet can't tell there that a shared value has only one
+owner left. For 64 MiB it takes about 55 ms in JavaScript, and 10 to 30 ms in Go. Wasm has no such
+cost, so JavaScript can call a library that's built with `--lib wasm`.
+
 demo/main.stet is a larger example, which walks Langton's ant over 16 million cells. To run it:
 
     stet build demo/main.stet -o tmp/demo && tmp/demo
@@ -301,8 +307,8 @@ promise in this list holds across changes of size.** They're all proved **both w
 - They say nothing of running out of memory, or of how long a call or a swap takes. The 128 is an
   estimate, from measurements.
 - They cover what `publish` reports, and not the copies that Stet may make when a value is handed
-  between threads. It's only tested that, at a steady size, a `publish` from `main` or `cores.each`
-  makes no such copy, wherever the reader runs.
+  between threads. It's only tested that, in a native program at a steady size, a `publish` from
+  `main` or `cores.each` makes no such copy, wherever the reader runs.
 - Besides its swap, `refresh` takes a reference to its copy under the lock. That's proved not to
   allocate or free only in a program with one thread and no isolated task. With several plain
   threads, a test shows that it doesn't allocate, and nothing checks that it doesn't free. For an
