@@ -1,13 +1,14 @@
 # Notes
 
 ## Open questions about the spec
-- Is it acceptable that `new` is slower, so that it can give back a list's spare capacity? The ticket
-  wants that given back, and also wants a list with nothing spare to cost no more than it did. But a
-  package can't tell the two apart, and Stet can only cut a list's capacity by copying it. So `new`
-  always makes three copies, and not two, since rule 11 must hold. That takes 1.3 to 1.5 times as
-  long, as in 100 ms against 70 for 256 MiB. The peak is still three copies. For a list of zeros
-  that was never written to, that's one more resident copy than keeping the list would need. The
-  maker's help would avoid both costs, as by an option that says that the list has nothing spare.
+- Is it acceptable that `new` is slower, so that it can give back a list's spare capacity? The
+  ticket wants that given back, and also wants a list with nothing spare to cost no more than it
+  did. But a package can't tell the two apart, and Stet can only cut a list's capacity by copying
+  it. So `new` always makes three copies, and not two, since rule 11 must hold. That takes 1.3 to
+  1.5 times as long, as in 100 ms against 70 for 256 MiB. The peak is still three copies. For a list
+  of zeros that was never written to, that's one more resident copy than keeping the list would
+  need. The maker's help would avoid both costs, as by an option that says that the list has nothing
+  spare.
 
 ## Rules that must always hold
 1. The reader sees one complete published version, byte for byte, and its size too: never a mix of

@@ -280,8 +280,9 @@ promise in this list holds across changes of size.** They're all proved **both w
 - A write changes just the bytes that it names, and `range_to_edit` lends them as they were. After
   `publish`, the writer carries on from exactly what it published. Even after a skipped one, the
   newest version is exactly the writer's state.
-- A publish is skipped exactly when skipping is on, nothing was written since the last version, and
-  the size is still that version's. So the first publish after a write is never skipped.
+- A publish is skipped exactly when skipping is on, nothing was written since the last version, the
+  size is still that version's, and no copy has room for more than four times the state. So the
+  first publish after a write is never skipped.
 - A skipped publish changes nothing in the writer, the reader or the buffer, and takes no lock. Any
   other publish makes one version.
 - Once both sides are open, neither can be opened again. A new reader shows version 0 and no ranges.
@@ -293,6 +294,8 @@ promise in this list holds across changes of size.** They're all proved **both w
 - A copy that has just been recycled has room for at most four times the state. Its room is left
   alone if the state fits and fills at least a quarter of it, and at least doubles if it's too
   small. This is the room that the package counts, and not measured memory.
+- Whatever came before, three rounds of `publish` and `refresh` with no writes leave no copy with
+  room for more than four times the state. With skipping on, the next publish is then skipped.
 - `refresh`, and a `publish` that isn't skipped, each take the lock once, for a swap that neither
   allocates nor frees. Neither swaps through another buffer's port, unless the two buffers drew the
   same random number.
@@ -322,6 +325,8 @@ promise in this list holds across changes of size.** They're all proved **both w
 - That real memory follows the size, and that small appends don't keep moving a copy. Nor does going
   back and forth between two sizes, if the larger is at most four times the smaller. A wider swing
   can move a copy at every publish.
+- That real memory comes back while a state rests, that `new` frees a list's spare capacity and
+  never holds four copies, and that the memory for the reader's ranges follows their number.
 - That a skipped publish allocates nothing, even inside `tasks.isolated`.
 - That a large publish doesn't keep the reader waiting for the lock.
 - When a publish asks other cores for help, and that a small publish and its refresh are quick.

@@ -311,13 +311,14 @@ pub fn Session.refresh(edit self) {
   with World = edit @host { @reader.refresh(World) }
 }
 
-// Whatever came before, three rounds with no writes bring every copy's room down, with skipping on
-// or off. With it on, the state then makes no more versions.
-pub fn rest(edit session: Session) -> Transfer {
+// Rule 11: whatever came before, three rounds with no writes bring every copy's room down, with
+// skipping on or off.
+pub fn rest(edit session: Session) {
   proved require session.published.size < (1 << 62) - 3
 
-  claim not session.has_excess_room()
-  claim (result is :skipped) == session.writer.skips_idle()
+  claim not session.has_excess_room() and session.writer.items() == (old session).writer.items()
+  claim not session.has_unpublished_write() and session.writer.items() == session.newest()
+  claim session.published.size <= (old session).published.size + 3
 
   _ = session.publish()
   session.refresh()
@@ -325,6 +326,15 @@ pub fn rest(edit session: Session) -> Transfer {
   session.refresh()
   _ = session.publish()
   session.refresh()
+}
+
+// Rule 12: with skipping on, the state then makes no more versions.
+pub fn publish_after_rest(edit session: Session) -> Transfer {
+  proved require session.published.size < (1 << 62) - 3
+
+  claim (result is :skipped) == session.writer.skips_idle()
+
+  rest(edit session)
   session.publish()
 }
 
