@@ -31,8 +31,8 @@ def build(folder):
     return folder / "server"
 
 
-def watch_versions(_client):
-    connection = HTTPConnection("127.0.0.1", int(os.environ["PORT"]), timeout=60)
+def watch_versions(port):
+    connection = HTTPConnection("127.0.0.1", port, timeout=60)
     seen, deadline = 0, time.monotonic() + 120
     while seen < LAST_VERSION:
         assert time.monotonic() < deadline, f"the simulation only reached version {seen}"
@@ -55,11 +55,12 @@ if not Path("/proc/self/status").exists():
     sys.exit(0)
 
 with tempfile.TemporaryDirectory() as folder:
-    server = subprocess.Popen([build(Path(folder))], stdout=subprocess.PIPE, text=True)
+    program = build(Path(folder))
+    server = subprocess.Popen([program], env={"PORT": "0"}, stdout=subprocess.PIPE, text=True)
     try:
-        assert server.stdout.readline().startswith("ready")
+        port = int(server.stdout.readline().removeprefix("ready "))
         with ThreadPoolExecutor(3) as clients:
-            list(clients.map(watch_versions, range(3)))
+            list(clients.map(watch_versions, [port] * 3))
 
         extra = peak_bytes(server) - 3 * STATE_BYTES
         assert 0 <= extra < STATE_BYTES // 4, f"it took {extra >> 20} MiB besides its three copies"
