@@ -1,22 +1,12 @@
 # Notes
 
-## Open questions about the spec
-- Is it acceptable that `new` is slower, so that it can give back a list's spare capacity? The
-  ticket wants that given back, and also wants a list with nothing spare to cost no more than it
-  did. But a package can't tell the two apart, and Stet can only cut a list's capacity by copying
-  it. So `new` always makes three copies, and not two, since rule 11 must hold. That takes 1.3 to
-  1.5 times as long, as in 100 ms against 70 for 256 MiB. The peak is still three copies. For a list
-  of zeros that was never written to, that's one more resident copy than keeping the list would
-  need. The maker's help would avoid both costs, as by an option that says that the list has nothing
-  spare.
-
 ## Rules that must always hold
 1. The reader sees one complete published version, byte for byte, and its size too: never a mix of
    two, and never a write that hasn't been published. A dropped item never shows again when the
    state grows back.
 2. The reader gets the newest version, and never an older one than before.
 3. The ranges that the reader is given cover every byte that changed since its last look, including
-   changes in versions that it skipped. So a display that cuts or pads its picture to the reader's
+   changes in versions that it never saw. So a display that cuts or pads its picture to the reader's
    size, and copies in the ranges, has exactly the reader's state.
 4. The writer never loses a write: after it publishes, it carries on from exactly what it published.
 5. A recycled copy is sent only the ranges that it missed, cut off at the new size, unless a full
@@ -27,15 +17,14 @@
    reader one of them. No copy is grown, shrunk or moved while it's held. For a reader on a plain
    thread, nothing is allocated or freed under it.
 7. Memory follows the size. Once the state is under a quarter of a copy's room, that copy gives the
-   excess back by the time it's next recycled. Overwriting never allocates.
+   excess back by the time it's next recycled. While a state rests, and both sides go on publishing
+   and refreshing, memory comes back to what that state needs, with skipping on or off. Overwriting
+   never allocates.
 8. A copy seldom moves: many small appends cost, in all, in proportion to what they add, and going
    back and forth across one size doesn't keep moving it.
-9. A skipped publish changes nothing for either side. It takes no lock, and copies nothing.
-10. The first publish after a write is never skipped, even if what was written has been dropped.
-11. While a state rests, and both sides go on publishing and refreshing, memory comes back to what
-    that state needs, with skipping on or off.
-12. With skipping on, such a state soon stops making versions. Three rounds of publish and refresh
-    are enough.
+9. A skipped publish changes nothing for either side, takes no lock and copies nothing. The first
+   publish after a write is never skipped, even if what was written has been dropped. With skipping
+   on, a resting state soon stops making versions: three rounds of publish and refresh are enough.
 
 ## Other rules
 - The state is a list of any plain type, and positions count items. With `u8`, an item is a byte.

@@ -247,7 +247,7 @@ pub fn Session.publish(edit self) -> Transfer {
   // Rule 9: a skipped publish changes nothing for either side.
   claim if result is :skipped { identical(self, old self) }
 
-  // Rule 10: no write is left waiting for a later publish.
+  // Rule 9: no write is left waiting for a later publish.
   claim not @has_unpublished_write()
 
   // Rule 4: the writer carries on from exactly what it published, even after a skip.
@@ -311,7 +311,7 @@ pub fn Session.refresh(edit self) {
   with World = edit @host { @reader.refresh(World) }
 }
 
-// Rule 11: whatever came before, three rounds with no writes bring every copy's room down, with
+// Rule 7: whatever came before, three rounds with no writes bring every copy's room down, with
 // skipping on or off.
 pub fn rest(edit session: Session) {
   proved require session.published.size < (1 << 62) - 3
@@ -328,7 +328,7 @@ pub fn rest(edit session: Session) {
   session.refresh()
 }
 
-// Rule 12: with skipping on, the state then makes no more versions.
+// Rule 9: with skipping on, the state then makes no more versions.
 pub fn publish_after_rest(edit session: Session) -> Transfer {
   proved require session.published.size < (1 << 62) - 3
 
