@@ -1,6 +1,7 @@
 import cores
 import sim
 import tasks
+import ./tests/helpers { look }
 
 locked port World = TripleBuffer<u8>
 locked port OtherWorld = TripleBuffer<u8>
@@ -71,10 +72,6 @@ test "using another buffer's port panics, and leaves that buffer as it was" {
   }
 }
 
-fn Reader.pairs(self) -> List<(Int, Int)> {
-  @changes().map(range => (Int(range.start), Int(range.end)))
-}
-
 test "the first look reports everything, and a look with nothing new reports nothing" {
   with World = zeros(8) {
     var writer = Writer.open(World), reader = Reader.open(World)
@@ -83,8 +80,7 @@ test "the first look reports everything, and a look with nothing new reports not
       writer.publish(World)
     }
 
-    reader.refresh(World)
-    expect reader.pairs() == [(0, 8)]
+    expect look(edit reader, World) == [(0, 8)]
     reader.refresh(World)
     expect reader.changes().is_empty()
   }
@@ -101,8 +97,7 @@ test "a reader that stalls for thousands of versions is told of just what they c
       writer.publish(World)
     }
 
-    reader.refresh(World)
-    expect reader.pairs() == [(2000, 7000)] and reader.items() == writer.items()
+    expect look(edit reader, World) == [(2000, 7000)] and reader.items() == writer.items()
   }
 }
 
@@ -114,8 +109,7 @@ test "a run of writes that goes on after a publish is split between the two vers
       for at in start..start + 3 { writer.set(at, 1) }
       expect writer.range_to_edit(start + 3, start + 3).is_empty()
       writer.publish(World)
-      reader.refresh(World)
-      expect reader.pairs() == [(start, start + 3)]
+      expect look(edit reader, World) == [(start, start + 3)]
     }
   }
 }
@@ -154,8 +148,7 @@ test "a block is by default the largest power of two of items that fits in a cac
     reader.refresh(Particles)
     writer.range_to_edit(70, 71)[0].y = 1.5
     writer.publish(Particles)
-    reader.refresh(Particles)
-    expect reader.pairs() == [block] and reader.items()[70].y == 1.5
+    expect look(edit reader, Particles) == [block] and reader.items()[70].y == 1.5
   }
 }
 
@@ -202,8 +195,7 @@ test "a dropped writer's unpublished writes are lost, and the reader carries on"
     var reader = Reader.open(World)
     reader.refresh(World)
     publish_one_write_of_two()
-    reader.refresh(World)
-    expect reader.items() == [1, 0, 0] and reader.pairs() == [(0, 1)]
+    expect look(edit reader, World) == [(0, 1)] and reader.items() == [1, 0, 0]
     reader.refresh(World)
     expect reader.items() == [1, 0, 0] and reader.version() == 1
   }
@@ -253,8 +245,7 @@ test "the results are the same inside tasks.isolated, where a publish copies the
     })
 
     expect transfers == [:patched(1), :patched(1), :patched(1)]
-    reader.refresh(World)
-    expect reader.pairs() == [(0, 1), (2, 3), (4, 5)]
+    expect look(edit reader, World) == [(0, 1), (2, 3), (4, 5)]
     expect reader.items() == List.filled_by(1000, at => u8(at is 0 | 2 | 4))
   }
 }
@@ -272,8 +263,7 @@ test "floats arrive bit for bit, even a NaN and the sign of a zero" {
     for at, pattern in bits {
       writer.range_to_edit(at, at + 1)[0].x = F32.from_bits(pattern)
       expect (writer.publish(Particles) is :copied_whole) == (item_bytes == 12)
-      reader.refresh(Particles)
-      expect reader.pairs() == [(at, at + 1)]
+      expect look(edit reader, Particles) == [(at, at + 1)]
       for index, particle in reader.items() {
         expect particle.x.bits() == if index <= at { bits[index] } else { 0 }
         expect particle.y.bits() == nan_bits

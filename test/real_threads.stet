@@ -3,6 +3,7 @@
 import cores
 import random
 import triplebuffer { Reader, TripleBuffer, Writer }
+import ./helpers/display { redraw }
 
 locked port World = TripleBuffer<u8>
 
@@ -83,11 +84,7 @@ fn read_versions(run: Run) {
       each_write(step, run, (start, end, value) => expected[start..end].fill(value))
     }
 
-    resize(edit screen, reader.items().size, 255)
-    for range in reader.changes() {
-      screen[range.start..range.end].copy_from(reader.items()[range.start..range.end])
-    }
-
+    redraw(edit screen, reader, blank: 255)
     if reader.items() != expected { fail Broken { rule: "the state isn't the published one" } }
     if screen != expected { fail Broken { rule: "a change wasn't reported" } }
     looks += 1

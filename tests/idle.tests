@@ -2,6 +2,7 @@
 import sim
 import tasks
 import triplebuffer { Reader, Transfer, TripleBuffer, Writer }
+import ./helpers { look, open_reader }
 
 locked port World = TripleBuffer<u8>
 
@@ -11,49 +12,36 @@ fn skipping_buffer(size: Size = 4096) -> TripleBuffer<u8> {
   TripleBuffer.new(sevens(size), item_bytes: 1, block_size: 64, skip_idle_publishes: true)
 }
 
-// Returns a reader that has taken its first look.
-fn open_reader() -> Reader<u8> {
-  var reader = Reader.open(World)
-  reader.refresh(World)
-  reader
-}
-
-// Refreshes the reader, and returns its ranges.
-fn look(edit reader: Reader<u8>) -> List<(Int, Int)> {
-  reader.refresh(World)
-  reader.changes().map(range => (Int(range.start), Int(range.end)))
-}
-
 test "every publish before the first write is skipped, even of an empty state" {
   with World = skipping_buffer(each(4096, 0)) {
-    var writer = Writer.open(World), reader = open_reader()
+    var writer = Writer.open(World), reader = open_reader(World)
     for _ in 0..3 { expect writer.publish(World) == :skipped }
-    expect look(edit reader).is_empty() and reader.version() == 0
+    expect look(edit reader, World).is_empty() and reader.version() == 0
   }
 }
 
 test "skipped publishes don't hide a version that the reader hasn't seen" {
   with World = skipping_buffer() {
-    var writer = Writer.open(World), reader = open_reader()
+    var writer = Writer.open(World), reader = open_reader(World)
     writer.set(10, 1)
     expect writer.publish(World) == :patched(64)
     for _ in 0..2 { expect writer.publish(World) == :skipped }
-    expect look(edit reader) == [(0, 64)] and reader.version() == 1
+    expect look(edit reader, World) == [(0, 64)] and reader.version() == 1
     expect writer.publish(World) == :skipped
-    expect look(edit reader).is_empty() and reader.version() == 1
+    expect look(edit reader, World).is_empty() and reader.version() == 1
   }
 }
 
 test "after a skipped publish, the next still sends the recycled copy all that it missed" {
   with World = skipping_buffer() {
-    var writer = Writer.open(World), reader = open_reader()
+    var writer = Writer.open(World), reader = open_reader(World)
     writer.set(10, 1)
     expect writer.publish(World) == :patched(64)
     reader.refresh(World)
     expect writer.publish(World) == :skipped
     writer.set(2010, 2)
     expect writer.publish(World) == :patched(128)
-    expect look(edit reader) == [(1984, 2048)] and reader.version() == 2
+    expect look(edit reader, World) == [(1984, 2048)] and reader.version() == 2
     expect reader.items() == sevens(10) + [1] + sevens(1999) + [2] + sevens(2085)
     expect writer.items() == reader.items()
   }
@@ -61,7 +49,7 @@ test "after a skipped publish, the next still sends the recycled copy all that i
 
 test "a write counts even if it changes no value, or a write of no items follows it" {
   with World = skipping_buffer() {
-    var writer = Writer.open(World), reader = open_reader()
+    var writer = Writer.open(World), reader = open_reader(World)
     match each(0, 1, 2) {
       0 => writer.set(10, 7)
       1 => writer.write(10, [7])
@@ -70,20 +58,20 @@ test "a write counts even if it changes no value, or a write of no items follows
 
     if each(false, true) { writer.write(each(0, 10, 11, 100), []) }
     expect writer.publish(World) == :patched(64)
-    expect look(edit reader) == [(0, 64)] and reader.version() == 1
+    expect look(edit reader, World) == [(0, 64)] and reader.version() == 1
   }
 }
 
 test "calls that write and drop no items don't count, and appended items do" {
   with World = skipping_buffer() {
-    var writer = Writer.open(World), reader = open_reader()
+    var writer = Writer.open(World), reader = open_reader(World)
     writer.write(100, [])
     writer.append([])
     expect writer.publish(World) == :skipped
     writer.append(sevens(100))
     expect writer.publish(World) == :patched(100)
     expect writer.publish(World) == :skipped
-    expect look(edit reader) == [(4096, 4196)]
+    expect look(edit reader, World) == [(4096, 4196)]
     expect reader.version() == 1 and reader.items().size == 4196
 
     writer.range_to_edit(200, 200).fill(1)
@@ -96,27 +84,27 @@ test "the first look covers everything after a skipped publish" {
   with World = skipping_buffer() {
     var writer = Writer.open(World), reader = Reader.open(World)
     expect writer.publish(World) == :skipped
-    expect look(edit reader) == [(0, 4096)] and reader.version() == 0
+    expect look(edit reader, World) == [(0, 4096)] and reader.version() == 0
   }
 }
 
 test "a buffer that wasn't asked to skip makes a version for every publish" {
   with World = TripleBuffer.new(sevens(), item_bytes: 1, block_size: 64) {
-    var writer = Writer.open(World), reader = open_reader()
+    var writer = Writer.open(World), reader = open_reader(World)
     for _ in 0..3 { expect writer.publish(World) == :patched(0) }
-    expect look(edit reader).is_empty() and reader.version() == 3
+    expect look(edit reader, World).is_empty() and reader.version() == 3
   }
 }
 
 test "a state that has only shrunk is published, though nothing was written" {
   with World = skipping_buffer() {
-    var writer = Writer.open(World), reader = open_reader()
+    var writer = Writer.open(World), reader = open_reader(World)
     for (size, last_version) in [(4095, 1), (1000, 4), (0, 7)] {
       if size == 4095 { writer.remove(size) } else { writer.resize(size, 0) }
       for version in reader.version() + 1..=last_version {
         expect writer.publish(World) == if size == 0 { :copied_whole } else { :patched(0) }
         if version == last_version { expect writer.publish(World) == :skipped }
-        expect look(edit reader).is_empty() and reader.items() == sevens(size)
+        expect look(edit reader, World).is_empty() and reader.items() == sevens(size)
         expect reader.version() == version
       }
     }
@@ -125,13 +113,15 @@ test "a state that has only shrunk is published, though nothing was written" {
 
 test "the first publish after a write isn't skipped, even if the written items were dropped" {
   with World = skipping_buffer() {
-    var writer = Writer.open(World), reader = open_reader()
+    var writer = Writer.open(World), reader = open_reader(World)
     writer.append([1])
     if each(false, true) { writer.remove(4096) } else { writer.resize(4096, 0) }
     writer.resize(4096, 0)  // This drops nothing, and mustn't undo the drop before it.
     expect writer.publish(World) == :patched(0)
     expect writer.publish(World) == :skipped
-    expect look(edit reader).is_empty() and reader.version() == 1 and reader.items() == sevens()
+    expect look(edit reader, World).is_empty()
+      and reader.version() == 1
+      and reader.items() == sevens()
   }
 }
 
@@ -151,49 +141,49 @@ test "a skipped publish allocates nothing, even inside tasks.isolated" {
 test "a state that has shrunk to under a quarter makes versions until all three copies follow" {
   (size, transfer) = each((1000, Transfer.patched(0)), (0, Transfer.copied_whole))
   with World = skipping_buffer() {
-    var writer = Writer.open(World), reader = open_reader()
+    var writer = Writer.open(World), reader = open_reader(World)
     writer.resize(size, 0)
     for version in 1..=3 {
       expect writer.publish(World) == transfer
-      expect look(edit reader).is_empty()
+      expect look(edit reader, World).is_empty()
       expect reader.version() == version and reader.items() == sevens(size)
     }
 
     expect writer.publish(World) == :skipped
-    expect look(edit reader).is_empty() and reader.version() == 3
+    expect look(edit reader, World).is_empty() and reader.version() == 3
   }
 }
 
 test "a state that has shrunk to exactly a quarter makes just one version" {
   with World = skipping_buffer() {
-    var writer = Writer.open(World), reader = open_reader()
+    var writer = Writer.open(World), reader = open_reader(World)
     writer.resize(1024, 0)
     expect writer.publish(World) == :patched(0)
-    expect look(edit reader).is_empty() and reader.version() == 1
+    expect look(edit reader, World).is_empty() and reader.version() == 1
     for _ in 0..2 { expect writer.publish(World) == :skipped }
   }
 }
 
 test "no publish is skipped until the reader hands back its large copy" {
   with World = skipping_buffer() {
-    var writer = Writer.open(World), reader = open_reader()
+    var writer = Writer.open(World), reader = open_reader(World)
     writer.resize(1000, 0)
     for _ in 0..5 { expect writer.publish(World) == :patched(0) }
-    expect look(edit reader).is_empty() and reader.version() == 5
+    expect look(edit reader, World).is_empty() and reader.version() == 5
     expect writer.publish(World) == :patched(0)
     expect writer.publish(World) == :skipped
-    expect look(edit reader).is_empty() and reader.version() == 6
+    expect look(edit reader, World).is_empty() and reader.version() == 6
   }
 }
 
 test "room that the draft took and never published is given back too" {
   with World = skipping_buffer() {
-    var writer = Writer.open(World), reader = open_reader()
+    var writer = Writer.open(World), reader = open_reader(World)
     writer.resize(20_000, 0)
     writer.resize(4096, 0)
     for _ in 0..2 { expect writer.publish(World) == :patched(0) }
     expect writer.publish(World) == :skipped
-    expect look(edit reader).is_empty() and reader.version() == 2
+    expect look(edit reader, World).is_empty() and reader.version() == 2
     expect writer.publish(World) == :skipped
   }
 }

@@ -1,6 +1,7 @@
 // Compares the package with a plain version, which keeps a whole copy of every published version.
 import random
 import triplebuffer { BlockSize, Reader, Transfer, TripleBuffer, Writer }
+import /test/helpers/display { redraw }
 
 locked port World = TripleBuffer<u8>
 
@@ -194,12 +195,7 @@ fn compare(first_size: Size, block_size: BlockSize, steps: [Step], skips_idle: B
         :refresh => {
           reader.refresh(World)
           expect covered(reader) == model.refresh(block_size)
-          screen.truncate(reader.items().size)
-          screen.grow_to(reader.items().size, 255)
-          for range in reader.changes() {
-            screen[range.start..range.end].copy_from(reader.items()[range.start..range.end])
-          }
-
+          redraw(edit screen, reader, blank: 255)
           expect screen == reader.items()
         }
       }

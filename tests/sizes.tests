@@ -2,6 +2,7 @@
 import sim
 import tasks
 import triplebuffer { BlockSize, Reader, TripleBuffer, Writer }
+import ./helpers { look, open_reader }
 
 locked port World = TripleBuffer<u8>
 
@@ -11,64 +12,51 @@ fn buffer_of(initial: [u8], block_size: BlockSize = 64) -> TripleBuffer<u8> {
   TripleBuffer.new(initial, item_bytes: 1, block_size: block_size)
 }
 
-// Returns a reader that has taken its first look.
-fn open_reader() -> Reader<u8> {
-  var reader = Reader.open(World)
-  reader.refresh(World)
-  reader
-}
-
-// Refreshes the reader, and returns its ranges.
-fn look(edit reader: Reader<u8>) -> List<(Int, Int)> {
-  reader.refresh(World)
-  reader.changes().map(range => (Int(range.start), Int(range.end)))
-}
-
 test "the reader's size changes only at a refresh that follows a publish" {
   with World = buffer_of([1, 2, 3], block_size: 1) {
-    var writer = Writer.open(World), reader = open_reader()
+    var writer = Writer.open(World), reader = open_reader(World)
     writer.append([4, 5])
     expect writer.items() == [1, 2, 3, 4, 5]
-    expect look(edit reader).is_empty() and reader.items() == [1, 2, 3]
+    expect look(edit reader, World).is_empty() and reader.items() == [1, 2, 3]
     writer.publish(World)
     expect reader.items() == [1, 2, 3]
-    expect look(edit reader) == [(3, 5)] and reader.items() == [1, 2, 3, 4, 5]
+    expect look(edit reader, World) == [(3, 5)] and reader.items() == [1, 2, 3, 4, 5]
   }
 }
 
 test "removing moves the last item into the gap, and removing the last writes nothing" {
   with World = buffer_of([10, 20, 30, 40, 50], block_size: 1) {
-    var writer = Writer.open(World), reader = open_reader()
+    var writer = Writer.open(World), reader = open_reader(World)
     expect writer.remove(1) == 20
     writer.publish(World)
-    expect look(edit reader) == [(1, 2)] and reader.items() == [10, 50, 30, 40]
+    expect look(edit reader, World) == [(1, 2)] and reader.items() == [10, 50, 30, 40]
     expect writer.remove(3) == 40
     writer.publish(World)
-    expect look(edit reader).is_empty() and reader.items() == [10, 50, 30]
+    expect look(edit reader, World).is_empty() and reader.items() == [10, 50, 30]
   }
 }
 
 test "appended items are patched and reported in whole blocks" {
   with World = buffer_of(bytes_of(4096, 7)) {
-    var writer = Writer.open(World), reader = open_reader()
+    var writer = Writer.open(World), reader = open_reader(World)
     writer.append(bytes_of(100, 1))
     expect writer.publish(World) == :patched(100)
-    expect look(edit reader) == [(4096, 4196)]
+    expect look(edit reader, World) == [(4096, 4196)]
     writer.append(bytes_of(100, 2))
     expect writer.publish(World) == :patched(200)
-    expect look(edit reader) == [(4160, 4296)]
+    expect look(edit reader, World) == [(4160, 4296)]
   }
 }
 
 test "dropped items don't show again when the state grows back, in two versions or in one" {
   version_count = each(2, 1)
   with World = buffer_of(bytes_of(4096, 7)) {
-    var writer = Writer.open(World), reader = open_reader()
+    var writer = Writer.open(World), reader = open_reader(World)
     writer.resize(1000, 1)
     if version_count == 2 { expect writer.publish(World) == :patched(0) }
     writer.resize(4096, 0)
     expect writer.publish(World) == :patched(3136)
-    expect look(edit reader) == [(960, 4096)] and reader.version() == version_count
+    expect look(edit reader, World) == [(960, 4096)] and reader.version() == version_count
     expect reader.items() == bytes_of(1000, 7) + bytes_of(3096, 0)
     expect writer.items() == reader.items()
   }
@@ -76,31 +64,33 @@ test "dropped items don't show again when the state grows back, in two versions 
 
 test "a write to an item that's dropped later still counts for what's left of its block" {
   with World = buffer_of(bytes_of(4096, 7)) {
-    var writer = Writer.open(World), reader = open_reader()
+    var writer = Writer.open(World), reader = open_reader(World)
     for at in [10, 2010, 4000] { writer.set(at, 1) }
     expect writer.publish(World) == :patched(192)
     writer.resize(2000, 0)
     expect writer.publish(World) == :patched(0)
-    expect look(edit reader) == [(0, 64), (1984, 2000)] and reader.items().size == 2000
+    expect look(edit reader, World) == [(0, 64), (1984, 2000)] and reader.items().size == 2000
     expect writer.publish(World) == :patched(80)
 
     // Here the write is dropped before it's published.
     writer.set(1999, 1)
     writer.resize(1990, 0)
     writer.publish(World)
-    expect look(edit reader) == [(1984, 1990)]
+    expect look(edit reader, World) == [(1984, 1990)]
   }
 }
 
 test "a state can start empty, and end empty" {
   with World = buffer_of([]) {
-    var writer = Writer.open(World), reader = open_reader()
+    var writer = Writer.open(World), reader = open_reader(World)
     writer.resize(100_000, 9)
     expect writer.publish(World) == :copied_whole
-    expect look(edit reader) == [(0, 100_000)] and reader.items() == bytes_of(100_000, 9)
+    expect look(edit reader, World) == [(0, 100_000)] and reader.items() == bytes_of(100_000, 9)
     writer.resize(0, 9)
     writer.publish(World)
-    expect look(edit reader).is_empty() and reader.items().is_empty() and reader.version() == 2
+    expect look(edit reader, World).is_empty()
+      and reader.items().is_empty()
+      and reader.version() == 2
   }
 }
 
@@ -111,17 +101,17 @@ test "the first look covers the state at its size then" {
     writer.resize(size, 0)
     writer.publish(World)
     expect reader.items().size == 100
-    expect look(edit reader) == [(0, size)]
+    expect look(edit reader, World) == [(0, size)]
   }
 }
 
 test "a call that leaves the size as it is changes nothing" {
   with World = buffer_of(bytes_of(1000, 7)) {
-    var writer = Writer.open(World), reader = open_reader()
+    var writer = Writer.open(World), reader = open_reader(World)
     writer.resize(1000, 0)
     writer.append([])
     expect writer.publish(World) == :patched(0)
-    expect look(edit reader).is_empty() and reader.items() == bytes_of(1000, 7)
+    expect look(edit reader, World).is_empty() and reader.items() == bytes_of(1000, 7)
   }
 }
 
@@ -157,7 +147,7 @@ test "a large growth, which other cores help with, is reported like any other" {
   set_time_limit(120s)
   (kept, size) = (each(1 << 10, 3 << 20), 11 << 19)
   with World = buffer_of(bytes_of(kept, 7)) {
-    var writer = Writer.open(World), reader = open_reader()
+    var writer = Writer.open(World), reader = open_reader(World)
     writer.resize(size, 9)
     for _ in 0..2 {
       expect writer.publish(World) == :patched(size - kept)
@@ -169,7 +159,7 @@ test "a large growth, which other cores help with, is reported like any other" {
 
 test "the size can change inside tasks.isolated, where a publish copies the state" {
   with World = buffer_of(bytes_of(1000, 7), block_size: 1) {
-    var reader = open_reader()
+    var reader = open_reader(World)
     transfers = tasks.isolated(() => {
       var writer = Writer.open(World)
       [1010, 200, 300].map(size => {
@@ -179,7 +169,7 @@ test "the size can change inside tasks.isolated, where a publish copies the stat
     })
 
     expect transfers == [:patched(10), :patched(0), :patched(100)]
-    expect look(edit reader) == [(200, 300)]
+    expect look(edit reader, World) == [(200, 300)]
     expect reader.items() == bytes_of(200, 7) + bytes_of(100, 9)
   }
 }

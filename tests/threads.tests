@@ -1,6 +1,7 @@
 // Runs the writer and the reader on two cores, in many orders.
 import cores
-import triplebuffer { Reader, TripleBuffer, Writer }
+import triplebuffer { AlreadyOpen, Reader, TripleBuffer, Writer }
+import /test/helpers/display { redraw }
 
 locked port World = TripleBuffer<Int>
 
@@ -28,35 +29,36 @@ fn write_versions() {
   }
 }
 
-fn look(edit reader: Reader<Int>, edit screen: List<Int>, expected_at: fn(Int) -> List<Int>) {
-  seen_version = reader.version()
-  reader.refresh(World)
-  expect reader.version() >= seen_version
-  expect reader.items() == expected_at(reader.version())
-  screen.truncate(reader.items().size)
-  screen.grow_to(reader.items().size, -1)
-  for range in reader.changes() {
-    screen[range.start..range.end].copy_from(reader.items()[range.start..range.end])
-  }
-
-  expect screen == reader.items()
-}
-
 fn read_versions(expected_at: fn(Int) -> List<Int>) {
   var reader = Reader.open(World), screen = List<Int>()
-  for _ in 0..last_version { look(edit reader, edit screen, expected_at) }
+  for _ in 0..last_version {
+    seen_version = reader.version()
+    reader.refresh(World)
+    expect reader.version() >= seen_version
+    expect reader.items() == expected_at(reader.version())
+    redraw(edit screen, reader, blank: -1)
+    expect screen == reader.items()
+  }
+}
+
+// Runs `write` on one core, while a reader on another checks each version that it sees.
+fn interleave(
+  write: concurrent fn() fails AlreadyOpen,
+  expected_at: concurrent fn(Int) -> List<Int>,
+) {
+  simulate(only: [], () => {
+    _ = cores.map([true, false], is_writer => if is_writer {
+      write()
+    } else {
+      read_versions(expected_at)
+    })
+  })
 }
 
 test "the reader sees whole versions in order, however the two sides interleave" {
   item_bytes = each(8, 1 << 20)  // One leads to full copies, and the other to patches.
   with World = TripleBuffer.new(state_at(0), item_bytes, block_size: 1) {
-    simulate(only: [], () => {
-      _ = cores.map([true, false], is_writer => if is_writer {
-        write_versions()
-      } else {
-        read_versions(state_at)
-      })
-    })
+    interleave(write_versions, state_at)
   }
 }
 
@@ -73,13 +75,7 @@ fn write_versions_with_pauses() {
 
 test "skipped publishes use up no versions, however the two sides interleave" {
   with World = TripleBuffer.new(state_at(0), each(8, 1 << 20), 1, skip_idle_publishes: true) {
-    simulate(only: [], () => {
-      _ = cores.map([true, false], is_writer => if is_writer {
-        write_versions_with_pauses()
-      } else {
-        read_versions(state_at)
-      })
-    })
+    interleave(write_versions_with_pauses, state_at)
   }
 }
 
@@ -125,13 +121,7 @@ fn write_resized_versions() {
 
 test "the reader sees each version at its own size, however the two sides interleave" {
   with World = TripleBuffer.new(resized_state_at(0), each(8, 1 << 20), block_size: each(1, 2)) {
-    simulate(only: [], () => {
-      _ = cores.map([true, false], is_writer => if is_writer {
-        write_resized_versions()
-      } else {
-        read_versions(resized_state_at)
-      })
-    })
+    interleave(write_resized_versions, resized_state_at)
   }
 }
 
@@ -154,12 +144,6 @@ fn shrink_and_rest() {
 
 test "a shrunk state rests only once all copies follow, however the two sides interleave" {
   with World = TripleBuffer.new(shrunk_state_at(0), item_bytes: 8, skip_idle_publishes: true) {
-    simulate(only: [], () => {
-      _ = cores.map([true, false], is_writer => if is_writer {
-        shrink_and_rest()
-      } else {
-        read_versions(shrunk_state_at)
-      })
-    })
+    interleave(shrink_and_rest, shrunk_state_at)
   }
 }
