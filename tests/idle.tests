@@ -5,6 +5,7 @@ import triplebuffer { Reader, Transfer, TripleBuffer, Writer }
 import ./helpers { look, open_reader }
 
 locked port World = TripleBuffer<u8>
+locked port OtherWorld = TripleBuffer<u8>
 
 fn sevens(count: Size = 4096) -> List<u8> { List.filled(count, u8(7)) }
 
@@ -185,5 +186,93 @@ test "room that the draft took and never published is given back too" {
     expect writer.publish(World) == :skipped
     expect look(edit reader, World).is_empty() and reader.version() == 2
     expect writer.publish(World) == :skipped
+  }
+}
+
+test "removing the last item and appending it again is published, though nothing differs" {
+  with World = skipping_buffer() {
+    var writer = Writer.open(World), reader = open_reader(World)
+    writer.remove(4095)
+    writer.append([7])
+    expect writer.publish(World) == :patched(64)
+    expect writer.publish(World) == :skipped
+    expect look(edit reader, World) == [(4032, 4096)] and reader.version() == 1
+  }
+}
+
+test "no publish is skipped while the large copy belongs to a reader that isn't open yet" {
+  with World = skipping_buffer() {
+    var writer = Writer.open(World)
+    writer.resize(1000, 0)
+    for _ in 0..10 { expect writer.publish(World) == :patched(0) }
+    var reader = Reader.open(World)
+    expect look(edit reader, World) == [(0, 1000)] and reader.version() == 10
+    expect writer.publish(World) == :patched(0)
+    expect writer.publish(World) == :skipped
+  }
+}
+
+test "a state that grows back to a quarter of the room has no more to give back" {
+  with World = skipping_buffer() {
+    var writer = Writer.open(World), reader = open_reader(World)
+    writer.resize(1000, 0)
+    writer.publish(World)
+    reader.refresh(World)
+    writer.resize(1024, 0)
+    expect writer.publish(World) == :patched(64)
+    expect writer.publish(World) == :skipped
+    expect look(edit reader, World) == [(960, 1024)] and reader.version() == 2
+  }
+}
+
+test "a version with a write counts as one of the three that give back room" {
+  with World = skipping_buffer() {
+    var writer = Writer.open(World), reader = open_reader(World)
+    writer.resize(1000, 0)
+    writer.publish(World)
+    reader.refresh(World)
+    writer.set(10, 1)
+    expect writer.publish(World) == :patched(64)
+    expect look(edit reader, World) == [(0, 64)] and reader.version() == 2
+    expect writer.publish(World) == :patched(64)
+    expect look(edit reader, World).is_empty() and reader.version() == 3
+    expect writer.publish(World) == :skipped
+  }
+}
+
+test "room for even one item is too much for an empty state" {
+  with World = skipping_buffer(0) {
+    var writer = Writer.open(World), reader = open_reader(World)
+    writer.append([1])
+    expect writer.publish(World) == :copied_whole
+    expect writer.publish(World) == :skipped
+    expect look(edit reader, World) == [(0, 1)] and reader.version() == 1
+    writer.remove(0)
+    for _ in 0..3 {
+      expect writer.publish(World) == :copied_whole
+      reader.refresh(World)
+    }
+
+    expect reader.version() == 4 and reader.items().is_empty()
+    expect writer.publish(World) == :skipped
+  }
+}
+
+test "another buffer's port is only noticed by a publish that isn't skipped" {
+  sim.allow_panics(1)
+  has_write = each(false, true)
+  with World = skipping_buffer(), OtherWorld = skipping_buffer() {
+    _ = open_reader(World)
+    has_panicked = tasks.isolated(() => {
+      var writer = Writer.open(World)
+      expect writer.publish(OtherWorld) == :skipped
+      if has_write { writer.set(0, 1) }
+      writer.publish(OtherWorld)
+      false
+    }) catch tasks.StopReport(_) {
+      true
+    }
+
+    expect has_panicked == has_write
   }
 }
