@@ -100,14 +100,12 @@ test "a buffer that wasn't asked to skip makes a version for every publish" {
 test "a state that has only shrunk is published, though nothing was written" {
   with World = skipping_buffer() {
     var writer = Writer.open(World), reader = open_reader(World)
-    for (size, last_version) in [(4095, 1), (1000, 4), (0, 7)] {
+    for index, size in [4095, 2000] {
       if size == 4095 { writer.remove(size) } else { writer.resize(size, 0) }
-      for version in reader.version() + 1..=last_version {
-        expect writer.publish(World) == if size == 0 { :copied_whole } else { :patched(0) }
-        if version == last_version { expect writer.publish(World) == :skipped }
-        expect look(edit reader, World).is_empty() and reader.items() == sevens(size)
-        expect reader.version() == version
-      }
+      expect writer.publish(World) == :patched(0)
+      expect writer.publish(World) == :skipped
+      expect look(edit reader, World).is_empty() and reader.items() == sevens(size)
+      expect reader.version() == index + 1
     }
   }
 }
@@ -140,18 +138,23 @@ test "a skipped publish allocates nothing, even inside tasks.isolated" {
 }
 
 test "a state that has shrunk to under a quarter makes versions until all three copies follow" {
-  (size, transfer) = each((1000, Transfer.patched(0)), (0, Transfer.copied_whole))
+  sizes: List<Size> = each([1000, 0], [0])
   with World = skipping_buffer() {
     var writer = Writer.open(World), reader = open_reader(World)
-    writer.resize(size, 0)
-    for version in 1..=3 {
-      expect writer.publish(World) == transfer
-      expect look(edit reader, World).is_empty()
-      expect reader.version() == version and reader.items() == sevens(size)
-    }
+    for index, size in sizes {
+      writer.resize(size, 0)
+      for round in 1..=3 {
+        expect writer.publish(World) == if size == 0 { :copied_whole } else { :patched(0) }
 
-    expect writer.publish(World) == :skipped
-    expect look(edit reader, World).is_empty() and reader.version() == 3
+        // The last copy has just followed, so the skip needn't wait for the reader.
+        if round == 3 { expect writer.publish(World) == :skipped }
+        expect look(edit reader, World).is_empty()
+        expect reader.version() == 3 * index + round and reader.items() == sevens(size)
+      }
+
+      expect writer.publish(World) == :skipped
+      expect look(edit reader, World).is_empty() and reader.version() == 3 * index + 3
+    }
   }
 }
 
