@@ -1,26 +1,11 @@
 // Checks the time and the memory of a state that grows large and shrinks again. Every answer would
 // still be right if the copies kept moving, or never gave their room back.
-import runtime
-import tasks
 import triplebuffer { Range, Reader, TripleBuffer, Writer }
+import ./helpers/checks { Broken, memory_in_use, mib, settled_memory }
 
 locked port World = TripleBuffer<u8>
 
 const batch_size = 4096
-
-data Broken { rule: Text }
-
-fn memory_in_use() -> Int {
-  _ = tasks.sleep(30ms)  // The runtime's sample may be 10 ms old.
-  runtime.read(:memory) else panic("the memory in use can't be read")
-}
-
-// The runtime also counts the freed blocks that it keeps for reuse, which can come to over 1 MiB.
-// It lets go of them once a second, so readings that are compared each have to wait for that.
-fn settled_memory() -> Int {
-  _ = tasks.sleep(2s)
-  memory_in_use()
-}
 
 fn append_batches(edit writer: Writer<u8>, edit reader: Reader<u8>) {
   began = Clock.monotonic()
@@ -46,9 +31,9 @@ fn append_batches(edit writer: Writer<u8>, edit reader: Reader<u8>) {
 
 // The reader gets a list of half a million ranges, which takes 8 MiB.
 fn write_scattered(edit writer: Writer<u8>, edit reader: Reader<u8>) {
-  writer.resize(64 << 20, 1)
+  writer.resize(64 * mib, 1)
   for _ in 0..2 {
-    for at in 0..64 << 20 by 128 { writer.set(at, 2) }
+    for at in 0..64 * mib by 128 { writer.set(at, 2) }
     writer.publish(World)
     reader.refresh(World)
   }
@@ -64,7 +49,7 @@ fn grow_and_shrink(first_size: Size, growth: Growth) -> (Int, Int) {
     match growth {
       :batches => append_batches(edit writer, edit reader)
       :scattered => write_scattered(edit writer, edit reader)
-      :unpublished => writer.resize(64 << 20, 1)
+      :unpublished => writer.resize(64 * mib, 1)
     }
 
     grown = memory_in_use()
@@ -85,12 +70,12 @@ fn check_that_memory_comes_back(first_size: Size, growth: Growth) {
 
   // What the buffer held is measured by what dropping it has freed.
   dropped = settled_memory()
-  if grown - dropped < 63 << 20 { fail Broken { rule: "the state wasn't measured" } }
-  if shrunk - dropped >= 1 << 20 { fail Broken { rule: "{growth}: memory wasn't given back" } }
+  if grown - dropped < 63 * mib { fail Broken { rule: "the state wasn't measured" } }
+  if shrunk - dropped >= mib { fail Broken { rule: "{growth}: memory wasn't given back" } }
 }
 
 fn main() {
   check_that_memory_comes_back(0, :batches)
-  check_that_memory_comes_back(64 << 20, :scattered)
+  check_that_memory_comes_back(64 * mib, :scattered)
   check_that_memory_comes_back(batch_size, :unpublished)
 }

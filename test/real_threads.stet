@@ -3,6 +3,7 @@
 import cores
 import random
 import triplebuffer { Reader, TripleBuffer, Writer }
+import ./helpers/checks { Broken }
 import ./helpers/display { redraw }
 
 locked port World = TripleBuffer<u8>
@@ -15,8 +16,6 @@ data Run {
   // Whether each step is followed by an idle publish, in a buffer that skips those.
   skips_idle: Bool = false,
 }
-
-data Broken { rule: Text }
 
 // Where idle publishes are tried, each step has two versions, and the second changes nothing.
 fn Run.step_of(self, version: Int) -> Int {

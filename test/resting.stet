@@ -1,29 +1,14 @@
 // Checks that real memory comes back to what a resting state needs. Every answer would still be
 // right if it didn't.
 import random
-import runtime
-import tasks
 import triplebuffer { Range, Reader, TripleBuffer, Writer }
+import ./helpers/checks { Broken, mib, settled_memory }
 
 locked port World = TripleBuffer<u8>
 
-const mib = 1 << 20
-
-data Broken { rule: Text }
-
-fn memory_in_use() -> Int {
-  _ = tasks.sleep(30ms)  // The runtime's sample may be 10 ms old.
-  runtime.read(:memory) else panic("the memory in use can't be read")
-}
-
-// The runtime also counts the freed blocks that it keeps for reuse. It lets go of them once a
-// second, so this may have to wait for that.
 fn check_memory_is_under(limit: Int, what: Str) {
-  for _ in 0..100 {
-    if memory_in_use() < limit { return }
-  }
-
-  fail Broken { rule: "{what} holds {memory_in_use() / mib} MiB" }
+  in_use = settled_memory(enough: limit)
+  if in_use >= limit { fail Broken { rule: "{what} holds {in_use / mib} MiB" } }
 }
 
 fn rest(edit writer: Writer<u8>, edit reader: Reader<u8>, rounds: Size) {
@@ -78,8 +63,7 @@ fn check_a_burst_of_ranges() {
   with World = TripleBuffer.new(List.filled(64 * mib, u8(7)), item_bytes: 1, block_size: 1) {
     var writer = Writer.open(World), reader = Reader.open(World)
     reader.refresh(World)
-    _ = tasks.sleep(2s)  // Blocks that are kept for reuse would make the limit looser.
-    before = memory_in_use()
+    before = settled_memory()
     write_every_other_byte(edit writer, edit reader)
     for _ in 0..100 {
       reader.refresh(World)
