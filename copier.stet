@@ -1,8 +1,13 @@
 // Brings a stale list up to date, by patching the ranges that it missed or by copying all of it.
 
-import ./changes { Changes, Extent, Range, covers, next_range_counts, run_is_next_range }
+part proofs/copier
+
+import parallel
+import ./changes {
+  Changes, Extent, Range, covers, next_range_counts, run_is_next_range, section_bounds,
+}
 import ./prefetch { ItemBytes, LineItems, prefetch_range }
-import ./section { Since, progress, section_blocks }
+import ./section { Keep, Section, Since, progress, section_blocks }
 
 // `patched` holds the number of items that were copied. A `skipped` publish recycles no copy.
 pub type Transfer = patched(Size) | copied_whole | skipped
@@ -46,8 +51,87 @@ internal fn Plan.new(missed: Changes, since: Since, size: Size, item_bytes: Item
   Plan { is_whole, is_worth_sharing: cost > min_shared_bytes / item_bytes }
 }
 
+// The newest version, as it's to be sent to a copy that lacks its changes since `since`.
+pub data Source<T: Plain> {
+  items: [T],
+  changes: read Changes,
+  since: Since,
+  plan: Plan,
+  line_items: LineItems,
+}
+
+// Updates an older copy's items and marks, which already have the right size.
+internal inline fn Source.send(
+  self,
+  edit items: [T],
+  edit sections: [Section],
+  keep: Keep,
+) -> Transfer {
+  proved require @is_valid()
+  proved require items.size == @items.size and sections.size == @changes.sections.size
+  claim have_followed(sections, old sections, @changes.sections, keep, sections.size)
+  claim @has_sent(items, old items, items.size)
+  claim result == if @plan.is_whole { :copied_whole } else { :patched(@sent_count(0, items.size)) }
+  claim never panics
+
+  // The two loops do the same work, but the parallel one won't do for a small job. It can't be told
+  // to leave the other cores asleep, and waking them takes longer than the job. Its calls can't add
+  // to one total either, so it has to allocate a list of counts.
+  section_size = @changes.section_size()
+  var item_count = 0
+  if @plan.is_worth_sharing {
+    // The time goes on waiting for memory, and each core can only wait for so much at once.
+    var item_counts = List<Size>.filled(sections.size, 0)
+    parallel.each_index(sections.size, index => {
+      invariant have_followed(sections, old sections, @changes.sections, keep, index)
+      invariant item_counts[..index].sum() == @sent_count(0, @changes.section_start(index))
+      invariant @has_sent(items, old items, @changes.section_start(index))
+
+      proof section_bounds(@changes, index)
+      item_counts[index] = @send_section(index, edit items.chunk_up_to(index, section_size))
+      sections[index].follow(@changes.sections[index], keep)
+    })
+
+    item_count = item_counts.sum()
+  } else {
+    for index in 0..sections.size {
+      invariant have_followed(sections, old sections, @changes.sections, keep, index)
+      invariant item_count == @sent_count(0, @changes.section_start(index))
+      invariant @has_sent(items, old items, @changes.section_start(index))
+
+      proof section_bounds(@changes, index)
+      item_count += @send_section(index, edit items.chunk_up_to(index, section_size))
+      sections[index].follow(@changes.sections[index], keep)
+    }
+  }
+
+  if @plan.is_whole { :copied_whole } else { :patched(item_count) }
+}
+
+// Updates one section of an older copy's items, and returns how many were copied.
+inline fn Source.send_section(self, index: Size, edit stale: [T]) -> Size {
+  spec offset = @changes.section_start(index)
+
+  proved require @is_valid() and index < @changes.sections.size
+  proved require stale.size == @changes.section_start(index + 1) - offset
+  claim never panics
+  claim result == @sent_count(offset, offset + stale.size)
+  claim every at in 0..stale.size {
+    identical(stale[at], if @sends(offset + at) { @items[offset + at] } else { (old stale)[at] })
+  }
+
+  proof section_bounds(@changes, index)
+  fresh = @items.chunk_up_to(index, @changes.section_size())
+  if @plan.is_whole {
+    stale.copy_from(fresh)
+    return fresh.size
+  }
+
+  patch_section(edit stale, fresh, @changes, index, @since, @line_items)
+}
+
 // Patches the items of one section, and returns how many were copied.
-internal simd fn patch_section<T: Plain>(
+simd fn patch_section<T: Plain>(
   edit stale: [T],
   newest: [T],
   missed: Changes,

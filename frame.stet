@@ -11,12 +11,10 @@
 part proofs/frame
 
 import parallel
-import ./changes {
-  BlockShift, Changes, Range, are_tidy, blocks_in, covers, is_marked, section_bounds, touches,
-}
-import ./copier { Plan, Transfer, costs_a_full_copy, patch_section }
+import ./changes { BlockShift, Changes, Range, are_tidy, blocks_in, covers, is_marked, touches }
+import ./copier { Plan, Source, Transfer, costs_a_full_copy, have_followed }
 import ./prefetch { ItemBytes, LineItems, prefetch_range }
-import ./section { Keep, Section, Since, section_blocks }
+import ./section { Keep, Since, section_blocks }
 
 // When the writer steps through the rows of a grid, this is how many rows ahead are fetched.
 const rows_ahead = 4
@@ -318,13 +316,21 @@ pub fn Frame.catch_up(edit self, newest: Frame<T>, item_bytes: ItemBytes) -> Tra
   keep = Keep { recent: is_older, earlier: is_older and base_version == @base_version }
 
   spec before = @changes
-  item_count = newest.send_sections(edit @items, edit @changes.sections, since, plan, keep)
+  source = Source {
+    items: newest.items,
+    changes: newest.changes,
+    since,
+    plan,
+    line_items: newest.line_items,
+  }
+
+  transfer = source.send(edit @items, edit @changes.sections, keep)
   proof all_followed(@changes, before, newest.changes, keep)
   @base_version = base_version
   @base_room = if since is :previous { newest.base_room } else { newest.previous_room }
   @previous_room = newest.room
   @version = newest.version + 1
-  if plan.is_whole { :copied_whole } else { :patched(item_count) }
+  transfer
 }
 
 // Cuts a recycled copy to the size of `newest`, or adds the items that it's too short for.
@@ -353,78 +359,4 @@ inline fn Frame.match_size(edit self, newest: [T], plan: Plan) {
     @changes.sections.shrink_to_fit()
     @room = newest.size
   }
-}
-
-// Updates an older copy's items and marks, and returns how many items were copied.
-inline fn Frame.send_sections(
-  self,
-  edit items: [T],
-  edit sections: [Section],
-  since: Since,
-  plan: Plan,
-  keep: Keep,
-) -> Size {
-  proved require items.size == @items.size and sections.size == @changes.sections.size
-  claim have_followed(sections, old sections, @changes.sections, keep, sections.size)
-  claim @has_sent(items, old items, since, plan, items.size)
-  claim result == @sent_count(since, plan, 0, items.size)
-  claim never panics
-
-  section_size = @changes.section_size()
-  if plan.is_worth_sharing {
-    // The time goes on waiting for memory, and each core can only wait for so much at once.
-    var item_counts = List<Size>.filled(sections.size, 0)
-    parallel.each_index(sections.size, index => {
-      invariant have_followed(sections, old sections, @changes.sections, keep, index)
-      invariant item_counts[..index].sum()
-        == @sent_count(since, plan, 0, @changes.section_start(index))
-      invariant @has_sent(items, old items, since, plan, @changes.section_start(index))
-
-      proof section_bounds(@changes, index)
-      edit stale = items.chunk_up_to(index, section_size)
-      item_counts[index] = @send_section(index, edit stale, since, plan)
-      sections[index].follow(@changes.sections[index], keep)
-    })
-
-    return item_counts.sum()
-  }
-
-  var item_count = 0
-  for index in 0..sections.size {
-    invariant have_followed(sections, old sections, @changes.sections, keep, index)
-    invariant item_count == @sent_count(since, plan, 0, @changes.section_start(index))
-    invariant @has_sent(items, old items, since, plan, @changes.section_start(index))
-
-    proof section_bounds(@changes, index)
-    edit stale = items.chunk_up_to(index, section_size)
-    item_count += @send_section(index, edit stale, since, plan)
-    sections[index].follow(@changes.sections[index], keep)
-  }
-
-  item_count
-}
-
-// Updates one section of an older copy's items, and returns how many were copied.
-inline fn Frame.send_section(self, index: Size, edit stale: [T], since: Since, plan: Plan) -> Size {
-  spec offset = @changes.section_start(index)
-
-  proved require index < @changes.sections.size
-  proved require stale.size == @changes.section_start(index + 1) - offset
-  claim never panics
-  claim result == @sent_count(since, plan, offset, offset + stale.size)
-  claim every at in 0..stale.size {
-    identical(
-      stale[at],
-      if @sends(since, plan, offset + at) { @items[offset + at] } else { (old stale)[at] },
-    )
-  }
-
-  proof section_bounds(@changes, index)
-  fresh = @items.chunk_up_to(index, @changes.section_size())
-  if plan.is_whole {
-    stale.copy_from(fresh)
-    return fresh.size
-  }
-
-  patch_section(edit stale, fresh, @changes, index, since, @line_items)
 }
