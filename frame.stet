@@ -13,11 +13,8 @@ part proofs/frame
 import parallel
 import ./changes { BlockShift, Changes, Range, are_tidy, blocks_in, covers, is_marked, touches }
 import ./copier { Plan, Source, Transfer, costs_a_full_copy, have_followed }
-import ./prefetch { ItemBytes, LineItems, prefetch_range }
+import ./prefetch { ItemBytes, LineItems, Prefetcher }
 import ./section { Keep, Since, section_blocks }
-
-// When the writer steps through the rows of a grid, this is how many rows ahead are fetched.
-const rows_ahead = 4
 
 pub type Frame<T: Plain> {
   pub readonly items: List<T>,
@@ -35,9 +32,7 @@ pub type Frame<T: Plain> {
   // `changes` when the run ends, so a loop over neighbors costs one comparison for each.
   run_start: Size = 0,
   run_end: Size = 0,
-  // How far the run's start is from the previous run's.
-  stride: Int = 0,
-  line_items: LineItems,
+  prefetcher: Prefetcher,
 }
   claim @changes.is_valid() and @changes.limit == @items.size
   claim @run_start <= @run_end <= @items.size <= @room
@@ -103,7 +98,7 @@ pub fn Frame.new(take items: List<T>, shift: BlockShift, line_items: LineItems) 
     previous_room: room,
     base_room: room,
     changes,
-    line_items,
+    prefetcher: Prefetcher.new(line_items),
   }
 }
 
@@ -208,21 +203,9 @@ inline fn Frame.end_run(edit self, start: Size) {
   if @run_end - @run_start == 1 {
     @changes.add_one(@run_start)
   } else {
-    @end_row(start - @run_start)
+    @prefetcher.guess_rows(@items, @run_start, @run_end, next_start: start)
+    @changes.add(@run_start, @run_end)
   }
-}
-
-// Records a run of several items. Runs that are evenly spaced are probably the rows of a grid, and
-// are too far apart for the processor to see that itself.
-inline fn Frame.end_row(edit self, stride: Int) {
-  if stride == @stride {
-    ahead = (1 + rows_ahead) * stride
-    prefetch_range(@items, @run_start + ahead, @run_end + ahead, @line_items)
-    @items.prefetch(@run_end - 1 + ahead)
-  }
-
-  @stride = stride
-  @changes.add(@run_start, @run_end)
 }
 
 // Whether any block that a draft still has was written since the previous version. It looks at
@@ -321,7 +304,7 @@ pub fn Frame.catch_up(edit self, newest: Frame<T>, item_bytes: ItemBytes) -> Tra
     changes: newest.changes,
     since,
     plan,
-    line_items: newest.line_items,
+    line_items: newest.prefetcher.line_items,
   }
 
   transfer = source.send(edit @items, edit @changes.sections, keep)
