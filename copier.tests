@@ -10,7 +10,7 @@ fn transfer_stripes(length: Size, stride: Size, item_bytes: ItemBytes = 1) -> Tr
   for start in 0..size by stride { newest.range_to_edit(start, start + length).fill(1) }
   newest.finish()
   transfer = stale.catch_up(newest, item_bytes)
-  expect stale.items
+  expect stale.items()
     == List.filled_by(size, at => u8(transfer is :copied_whole or at % stride < length))
   transfer
 }

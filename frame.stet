@@ -10,16 +10,14 @@
 
 part proofs/frame
 
-import parallel
 import ./changes { BlockShift, Changes, Range, are_tidy, blocks_in, covers, is_marked, touches }
 import ./copier { Plan, Source, Transfer, costs_a_full_copy, have_followed }
 import ./prefetch { ItemBytes, LineItems, Prefetcher }
+import ./room { Storage, has_excess }
 import ./section { Keep, Since, section_blocks }
 
 pub type Frame<T: Plain> {
-  pub readonly items: List<T>,
-  // How many items there's memory for, which a List doesn't say.
-  pub readonly room: Size,
+  storage: Storage<T>,
   // In the writer's draft, this is the version that it will be published as.
   pub readonly version: Int,
   pub readonly base_version: Int,
@@ -34,11 +32,15 @@ pub type Frame<T: Plain> {
   run_end: Size = 0,
   prefetcher: Prefetcher,
 }
-  claim @changes.is_valid() and @changes.limit == @items.size
-  claim @run_start <= @run_end <= @items.size <= @room
+  claim @changes.is_valid() and @changes.limit == @items().size
+  claim @run_start <= @run_end <= @items().size
+
+pub inline fn Frame.items(self) -> [T] { @storage.items }
+
+pub inline fn Frame.room(self) -> Size { @storage.room }
 
 pub spec fn Frame.has_block(self, block: Int) -> Bool {
-  0 <= block < blocks_in(@items.size, @changes.shift)
+  0 <= block < blocks_in(@items().size, @changes.shift)
 }
 
 // Whether the frame has a record that a block was written, in its marks or in its pending run.
@@ -82,7 +84,7 @@ pub spec fn Frame.extends_resized(self, before: Frame<T>, start: Int, end: Int) 
 
 // Returns version 0.
 pub fn Frame.new(take items: List<T>, shift: BlockShift, line_items: LineItems) -> Frame<T> {
-  claim identical(result.items, items) and result.changes.shift == shift
+  claim identical(result.items(), items) and result.changes.shift == shift
   claim result.version == 0 and result.base_version == 0 and result.is_finished()
   claim every since: Since {
     every block: Int { not result.records(since, block) }
@@ -91,8 +93,7 @@ pub fn Frame.new(take items: List<T>, shift: BlockShift, line_items: LineItems) 
   changes = Changes.new(items.size, shift)
   room = items.size
   Frame {
-    items,
-    room,
+    storage: Storage.new(items),
     version: 0,
     base_version: 0,
     previous_room: room,
@@ -118,63 +119,54 @@ pub fn Frame.first_draft(
 
 // This is the writer's only way to overwrite a draft's items, so no change goes unrecorded.
 pub inline fn Frame.range_to_edit(edit self, start: Size, end: Size) -> edit [T] {
-  require start <= end <= @items.size
+  require start <= end <= @items().size
 
   @record(start, end)
-  @items[start..end]
+  @storage.range_to_edit(start, end)
 }
 
 // Adds copies of `filler`, which count as written.
 pub fn Frame.grow_to(edit self, size: Size, filler: T) {
-  require size >= @items.size
+  require size >= @items().size
 
-  claim @items.size == size and @extends_resized(old self, old @items.size, size)
-  claim every at, item in @items {
-    identical(item, if at < old @items.size { (old @items)[at] } else { filler })
+  claim @items().size == size and @extends_resized(old self, (old self).items().size, size)
+  claim every at, item in @items() {
+    identical(item, if at < (old self).items().size { (old self).items()[at] } else { filler })
   }
 
-  start = @items.size
-  @make_room(size)
-  @items.grow_to(size, filler)
+  start = @items().size
+  @storage.grow_to(size, filler)
   @changes.resize(size)
   @record(start, size)
 }
 
 // Adds items, which count as written.
 pub fn Frame.append(edit self, items: [T]) {
-  claim identical(@items, old @items + items)
-  claim @extends_resized(old self, old @items.size, @items.size)
+  claim identical(@items(), (old self).items() + items)
+  claim @extends_resized(old self, (old self).items().size, @items().size)
 
-  start = @items.size
-  @make_room(start + items.size)
-  @items.extend(items)
-  @changes.resize(@items.size)
-  @record(start, @items.size)
-}
-
-// The room at least doubles, so that many small appends cost in proportion to what they add.
-inline fn Frame.make_room(edit self, size: Size) {
-  if size <= @room { return }
-  @room = max(size, 2 * @room)
-  @items.reserve_exact(@room - @items.size)
+  start = @items().size
+  @storage.append(items)
+  @changes.resize(@items().size)
+  @record(start, @items().size)
 }
 
 // Drops the items from `size` on. Their room is kept at least until the copy is recycled.
 pub fn Frame.truncate(edit self, size: Size) {
-  require size <= @items.size
+  require size <= @items().size
 
-  claim identical(@items, (old @items)[..size]) and @room == old @room
+  claim identical(@items(), (old self).items()[..size]) and @room() == (old self).room()
   claim @extends_resized(old self, 0, 0) and if (old self).is_finished() { @is_finished() }
 
   // The run is marked, and not cut short, since a dropped item's block may still be partly there.
   if @run_end > size { @finish() }
-  @items.truncate(size)
+  @storage.truncate(size)
   @changes.resize(size)
 }
 
 inline fn Frame.record(edit self, start: Size, end: Size) {
-  proved require start <= end <= @items.size
-  claim @extends(old self, start, end) and identical(@items, old @items)
+  proved require start <= end <= @items().size
+  claim @extends(old self, start, end) and identical(@items(), (old self).items())
 
   if start != @run_end {
     @end_run(start)
@@ -188,7 +180,7 @@ inline fn Frame.record(edit self, start: Size, end: Size) {
 // caller's loop save its registers, and those stores crowd scattered writes out of the processor's
 // queue.
 inline fn Frame.end_run(edit self, start: Size) {
-  claim @extends(old self, 0, 0) and identical(@items, old @items)
+  claim @extends(old self, 0, 0) and identical(@items(), (old self).items())
   claim every since: Since {
     every block: Int {
       is_marked(@changes.sections, since, block) == @records(since, block)
@@ -197,13 +189,13 @@ inline fn Frame.end_run(edit self, start: Size) {
 
   // The write comes at once, but without this, scattered writes wait for memory one after another,
   // and take three times as long.
-  @items.prefetch(start)
+  @items().prefetch(start)
 
   // Single items get a short path, so that the processor can overlap more of them.
   if @run_end - @run_start == 1 {
     @changes.add_one(@run_start)
   } else {
-    @prefetcher.guess_rows(@items, @run_start, @run_end, next_start: start)
+    @prefetcher.guess_rows(@storage.items, @run_start, @run_end, next_start: start)
     @changes.add(@run_start, @run_end)
   }
 }
@@ -224,12 +216,12 @@ pub fn Frame.has_writes(self) -> Bool {
 
 // Whether a draft, or one of the other two copies, has room that recycling it would give back.
 pub fn Frame.finds_excess_room(self) -> Bool {
-  4 * @items.size < max(@room, max(@previous_room, @base_room))
+  has_excess(max(@room(), max(@previous_room, @base_room)), @items().size)
 }
 
 // Makes a draft ready to be published.
 pub fn Frame.finish(edit self) {
-  claim @extends(old self, 0, 0) and identical(@items, old @items) and @is_finished()
+  claim @extends(old self, 0, 0) and identical(@items(), (old self).items()) and @is_finished()
 
   @changes.add(@run_start, @run_end)
   (@run_start, @run_end) = (0, 0)
@@ -237,7 +229,7 @@ pub fn Frame.finish(edit self) {
 
 // Lists what has changed between one of the other two copies and this finished frame.
 pub fn Frame.list_changes_since(self, version: Int, edit ranges: List<Range>) {
-  claim are_tidy(ranges, @items.size)
+  claim are_tidy(ranges, @items().size)
   claim every at: Int { covers(ranges, at) == @changes.has(@since(version), at) }
 
   @changes.list_into(@since(version), edit ranges)
@@ -255,16 +247,16 @@ pub fn Frame.catch_up(edit self, newest: Frame<T>, item_bytes: ItemBytes) -> Tra
 
   spec missed = newest.since(old @version)
 
-  claim @version == newest.version + 1 and @items.size == newest.items.size
+  claim @version == newest.version + 1 and @items().size == newest.items().size
   claim @base_version == if missed is :previous { newest.base_version } else { newest.version - 1 }
-  claim @previous_room == newest.room
+  claim @previous_room == newest.room()
   claim @base_room == if missed is :previous { newest.base_room } else { newest.previous_room }
   claim @changes.shift == newest.changes.shift
 
   // A copy keeps at most four times the room that it needs. Otherwise it only moves if it's full.
-  claim @room <= 4 * @items.size
-  claim if @items.size <= old @room <= 4 * @items.size { @room == old @room }
-  claim if @room > old @room { @room >= 2 * old @room }
+  claim @room() <= 4 * @items().size
+  claim if @items().size <= (old self).room() <= 4 * @items().size { @room() == (old self).room() }
+  claim if @room() > (old self).room() { @room() >= 2 * (old self).room() }
 
   // What has changed since the new base is what `newest` changed, and what this copy knew of.
   claim if newest.is_finished() and (old self).is_finished() {
@@ -278,20 +270,21 @@ pub fn Frame.catch_up(edit self, newest: Frame<T>, item_bytes: ItemBytes) -> Tra
   claim result is not :skipped
   claim (result is :copied_whole) == costs_a_full_copy(newest.changes, missed, item_bytes)
   claim if result is :patched(count) {
-    count == newest.changes.position_count(missed, 0, @items.size)
+    count == newest.changes.position_count(missed, 0, @items().size)
   }
 
   // A full copy takes every item. A patch takes those in the missed blocks, and those that the copy
   // was too short for. It takes no others, unless the copy has moved to a larger room.
-  claim every at in 0..@items.size {
-    is_sent = result is :copied_whole or newest.changes.has(missed, at) or at >= old @items.size
-    identical(@items[at], if is_sent { newest.items[at] } else { (old @items)[at] })
-      or @room > old @room and identical(@items[at], newest.items[at])
+  claim every at in 0..@items().size {
+    is_sent =
+      result is :copied_whole or newest.changes.has(missed, at) or at >= (old self).items().size
+    identical(@items()[at], if is_sent { newest.items()[at] } else { (old self).items()[at] })
+      or @room() > (old self).room() and identical(@items()[at], newest.items()[at])
   }
 
   since = newest.since(@version)
-  plan = Plan.new(newest.changes, since, newest.items.size, item_bytes)
-  @match_size(newest.items, plan)
+  plan = Plan.new(newest.changes, since, newest.items().size, item_bytes)
+  @match_size(newest.items(), plan)
 
   // The new base is the third copy, which is neither this one nor `newest`.
   base_version = if since is :previous { newest.base_version } else { newest.version - 1 }
@@ -300,46 +293,32 @@ pub fn Frame.catch_up(edit self, newest: Frame<T>, item_bytes: ItemBytes) -> Tra
 
   spec before = @changes
   source = Source {
-    items: newest.items,
+    items: newest.items(),
     changes: newest.changes,
     since,
     plan,
     line_items: newest.prefetcher.line_items,
   }
 
-  transfer = source.send(edit @items, edit @changes.sections, keep)
+  transfer =
+    source.send(edit @storage.range_to_edit(0, newest.items().size), edit @changes.sections, keep)
   proof all_followed(@changes, before, newest.changes, keep)
   @base_version = base_version
   @base_room = if since is :previous { newest.base_room } else { newest.previous_room }
-  @previous_room = newest.room
+  @previous_room = newest.room()
   @version = newest.version + 1
   transfer
 }
 
 // Cuts a recycled copy to the size of `newest`, or adds the items that it's too short for.
 inline fn Frame.match_size(edit self, newest: [T], plan: Plan) {
-  size = @items.size
-  if newest.size > size {
-    // Only one core can lengthen a list. So a large copy that has to move, and will fill its new
-    // room, is made afresh on all of them.
-    if plan.is_worth_sharing and newest.size >= 2 * @room {
-      @items = []  // This frees the old room first.
-      @items = parallel.map(newest, item => item)
-      @room = newest.size
-    } else {
-      @make_room(newest.size)
-      @items.extend(newest[size..])
-    }
-
+  if newest.size > @items().size {
+    @storage.lengthen(newest, plan.is_worth_sharing)
     @changes.resize(newest.size)
-  } else if newest.size < size {
+  } else if newest.size < @items().size {
     @truncate(newest.size)
   }
 
   // Even a copy of the right size may have grown and shrunk again while it was the draft.
-  if 4 * newest.size < @room {
-    @items.shrink_to_fit()
-    @changes.sections.shrink_to_fit()
-    @room = newest.size
-  }
+  if @storage.give_back_excess() { @changes.sections.shrink_to_fit() }
 }

@@ -34,7 +34,7 @@ test "every pattern of skipped versions leaves each copy with exactly what it mi
       swap(edit draft, edit spare)
       missed_count = version - draft.version
       expect draft.catch_up(spare, item_bytes) == :patched(missed_count)
-      expect draft.items == List.filled_by(size, n => if n <= version { n } else { 0 })
+      expect draft.items() == List.filled_by(size, n => if n <= version { n } else { 0 })
       expect draft.version == version + 1
 
       reader_looks = ((pattern >> (version - 1)) & 1) == 1
@@ -48,7 +48,7 @@ test "catching up leaves alone what the copy didn't miss" {
   newest.range_to_edit(1, 3).fill(2)
   newest.finish()
   expect stale.catch_up(newest, item_bytes) == :patched(2)
-  expect stale.items == [7, 2, 2, 7]
+  expect stale.items() == [7, 2, 2, 7]
 }
 
 test "a draft finds a write in its pending run or in any section, but not an earlier version's" {
@@ -77,7 +77,7 @@ fn bytes_held(first_size: Size, new_size: Size) -> Int {
     var stale = Frame.new(List.filled(first_size, u8(1)), 0, 1)
     _ = stale.catch_up(newest, 1)
     held = at_start - memory_left()
-    expect stale.items == newest.items
+    expect stale.items() == newest.items()
     held
   })
 }

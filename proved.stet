@@ -56,7 +56,9 @@ spec fn Session.newest(self) -> [u8] { @published.last() else [] }
 // Whether any of the three copies has room for more than four times the state.
 spec fn Session.has_excess_room(self) -> Bool {
   most = 4 * @writer.items().size
-  @writer.frame().room > most or @host.buffer.frame().room > most or @reader.frame().room > most
+  @writer.frame().room() > most
+    or @host.buffer.frame().room() > most
+    or @reader.frame().room() > most
 }
 
 spec fn has_write(writes: [Write], seen: Int, latest: Int, shift: BlockShift, block: Int) -> Bool {
@@ -263,9 +265,9 @@ pub fn Session.publish(edit self) -> Transfer {
 
   // Rule 7: the draft is swapped for the spare copy, which gives back any excess room.
   claim if result is not :skipped {
-    @host.buffer.frame().room == (old @writer).frame().room
+    @host.buffer.frame().room() == (old @writer).frame().room()
       and @host.buffer.frame().version > @reader.version()
-      and @writer.frame().room <= 4 * size
+      and @writer.frame().room() <= 4 * size
   }
 
   spec before = self
@@ -304,8 +306,12 @@ pub fn Session.refresh(edit self) {
   claim @published == old @published and @writes == old @writes and identical(@writer, old @writer)
 
   // The two finished copies keep their room, and trade places if the spare one is newer.
-  claim (@reader.frame().room, @host.buffer.frame().room)
-    == if held.version < spare.version { (spare.room, held.room) } else { (held.room, spare.room) }
+  claim (@reader.frame().room(), @host.buffer.frame().room())
+    == if held.version < spare.version {
+      (spare.room(), held.room())
+    } else {
+      (held.room(), spare.room())
+    }
 
   proof if held.version < spare.version { marks_are_missed(spare, held, @writes) }
   with World = edit @host { @reader.refresh(World) }

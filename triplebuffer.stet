@@ -156,7 +156,7 @@ pub fn Writer.open(buffer: port TripleBuffer<T>) -> Writer<T> fails AlreadyOpen 
 }
 
 // Returns the state, with all the writes so far, published or not.
-pub fn Writer.items(self) -> [T] { @draft.items }
+pub fn Writer.items(self) -> [T] { @draft.items() }
 
 // Returns the items in `start..end` to change in place, and counts them all as changed.
 pub inline fn Writer.range_to_edit(edit self, start: Size, end: Size) -> edit [T] {
@@ -278,7 +278,7 @@ pub fn Reader.refresh(edit self, buffer: port TripleBuffer<T>) {
   @clear_changes()
   if not @has_looked {
     @has_looked = true
-    if not @frame.items.is_empty() { @changed.push(Range { start: 0, end: @frame.items.size }) }
+    if not @frame.items().is_empty() { @changed.push(Range { start: 0, end: @frame.items().size }) }
   } else if @frame.version > seen_version {
     @frame.list_changes_since(seen_version, edit @changed)
   }
@@ -288,7 +288,7 @@ pub fn Reader.refresh(edit self, buffer: port TripleBuffer<T>) {
 
 // Empties the list of ranges. Like a copy, it gives its memory back once the state is much smaller.
 inline fn Reader.clear_changes(edit self) {
-  size = @frame.items.size
+  size = @frame.items().size
   if 4 * size < @largest_size {
     @changed = []
     @largest_size = size
@@ -317,7 +317,7 @@ inline fn Reader.fit_changes(edit self) {
 // call, they cover the whole state.
 pub fn Reader.changes(self) -> [Range] { @changed }
 
-pub fn Reader.items(self) -> [T] { @frame.items }
+pub fn Reader.items(self) -> [T] { @frame.items() }
 
 // Returns how many times the writer had published when the state was as `items` shows it.
 pub fn Reader.version(self) -> Int { @frame.version }

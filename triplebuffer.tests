@@ -284,7 +284,7 @@ test "what a refresh does under the lock allocates nothing on a plain thread, wh
     for _ in 0..2 {
       var held: Frozen<Frame<u8>>? = none
       expect sim.bytes_allocated(() => { held = buffer.hold_newest(id) }) == 0
-      expect held is some(frame) and frame.items.size == size
+      expect held is some(frame) and frame.items().size == size
     }
 
     size

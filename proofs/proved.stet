@@ -15,8 +15,8 @@ spec fn Session.is_in_step(self) -> Bool {
 
 // Whether the draft has the right room for one of the other two copies.
 spec fn knows_room(draft: Frame<u8>, other: Frame<u8>) -> Bool {
-  (if other.version == draft.version - 1 { other.room == draft.previous_room })
-    and if other.version == draft.base_version { other.room == draft.base_room }
+  (if other.version == draft.version - 1 { other.room() == draft.previous_room })
+    and if other.version == draft.base_version { other.room() == draft.base_room }
 }
 
 // After a drop, there's something to publish. Before one, the draft has all that was written.
@@ -55,7 +55,7 @@ spec fn are_in_step(draft: Frame<u8>, spare: Frame<u8>, held: Frame<u8>, writes:
 spec fn is_version(frame: Frame<u8>, published: [List<u8>]) -> Bool {
   frame.is_finished()
     and 0 <= frame.version < published.size
-    and frame.items == published[frame.version]
+    and frame.items() == published[frame.version]
 }
 
 // Whether a frame records exactly those of its blocks that were written since the two versions that
@@ -75,8 +75,8 @@ spec fn matches(frame: Frame<u8>, writes: [Write]) -> Bool {
 // Whether a frame has an older one's items, but for the blocks written between their versions.
 spec fn differ_by(older: Frame<u8>, newer: Frame<u8>, writes: [Write]) -> Bool {
   shift = newer.changes.shift
-  older.changes.shift == shift and every at in 0..newer.items.size {
-    at < older.items.size and older.items[at] == newer.items[at]
+  older.changes.shift == shift and every at in 0..newer.items().size {
+    at < older.items().size and older.items()[at] == newer.items()[at]
       or has_write(writes, older.version, newer.version, shift, at >> shift)
   }
 }
@@ -86,12 +86,14 @@ proof fn write_keeps_step(before: Session, draft: Frame<u8>, start: Int, end: In
   spec was = before.writer.frame()
   spec writes = with_write(before.writes, was.version, start, end)
 
-  require draft.extends(was, start, end) and draft.items.size == was.items.size
-  require every at in 0..was.items.size { start <= at < end or draft.items[at] == was.items[at] }
+  require draft.extends(was, start, end) and draft.items().size == was.items().size
+  require every at in 0..was.items().size {
+    start <= at < end or draft.items()[at] == was.items()[at]
+  }
 
   claim are_in_step(draft, before.host.buffer.frame(), before.reader.frame(), writes)
 
-  prove every at in 0..was.items.size {
+  prove every at in 0..was.items().size {
     if start <= at < end {
       touches(start, end, was.changes.shift, at >> was.changes.shift)
     }
@@ -105,14 +107,15 @@ proof fn resize_keeps_step(before: Session, draft: Frame<u8>, start: Int, end: I
   spec writes = with_write(before.writes, was.version, start, end)
 
   require draft.extends_resized(was, start, end)
-  require draft.items.size <= was.items.size or start == was.items.size and end == draft.items.size
-  require every at in 0..draft.items.size {
-    start <= at < end or at < was.items.size and draft.items[at] == was.items[at]
+  require draft.items().size <= was.items().size
+    or start == was.items().size and end == draft.items().size
+  require every at in 0..draft.items().size {
+    start <= at < end or at < was.items().size and draft.items()[at] == was.items()[at]
   }
 
   claim are_in_step(draft, before.host.buffer.frame(), before.reader.frame(), writes)
 
-  prove every at in 0..draft.items.size {
+  prove every at in 0..draft.items().size {
     if start <= at < end { touches(start, end, shift, at >> shift) }
   }
 
@@ -131,7 +134,7 @@ proof fn added_block_was_written(older: Frame<u8>, newer: Frame<u8>, writes: [Wr
   claim has_write(writes, older.version, newer.version, shift, block)
 
   spec at = block << shift
-  prove older.items.size <= at < newer.items.size and at >> shift == block
+  prove older.items().size <= at < newer.items().size and at >> shift == block
 }
 
 spec fn since_for(newest: Frame<u8>, older: Frame<u8>) -> Since {
@@ -146,24 +149,25 @@ proof fn marks_are_missed(newest: Frame<u8>, older: Frame<u8>, writes: [Write]) 
   require newest.is_finished() and matches(newest, writes) and differ_by(older, newest, writes)
   require older.version == newest.version - 1 or older.version == newest.base_version
 
-  claim every at in 0..newest.items.size {
+  claim every at in 0..newest.items().size {
     newest.changes.has(since, at)
       == has_write(writes, older.version, newest.version, shift, at >> shift)
   }
 
-  claim every at in 0..newest.items.size {
-    at < older.items.size and older.items[at] == newest.items[at] or newest.changes.has(since, at)
+  claim every at in 0..newest.items().size {
+    at < older.items().size and older.items()[at] == newest.items()[at]
+      or newest.changes.has(since, at)
   }
 }
 
 // What the writer looks at to skip a publish agrees with the history.
 proof fn writer_knows_idleness(session: Session) {
   spec draft = session.writer.frame()
-  spec is_idle = not session.has_unpublished_write() and draft.items.size == session.newest().size
+  spec is_idle = not session.has_unpublished_write() and draft.items().size == session.newest().size
 
   claim is_idle
     == not (session.writer.knows_of_drop() or any block: Int { draft.records(:previous, block) })
-  claim if is_idle { draft.items == session.newest() }
+  claim if is_idle { draft.items() == session.newest() }
 
   unfold are_in_step(draft, session.host.buffer.frame(), session.reader.frame(), session.writes)
   prove every write in session.writes {
@@ -178,8 +182,8 @@ proof fn publish_keeps_step(before: Session, newest: Frame<u8>, draft: Frame<u8>
   spec spare = before.host.buffer.frame()
   spec held = before.reader.frame()
 
-  require newest.extends(was, 0, 0) and newest.is_finished() and newest.items == was.items
-  require draft.items == was.items and draft.changes.shift == was.changes.shift
+  require newest.extends(was, 0, 0) and newest.is_finished() and newest.items() == was.items()
+  require draft.items() == was.items() and draft.changes.shift == was.changes.shift
   require draft.version == was.version + 1 and draft.base_version == held.version
   require every block: Int {
     not draft.records(:previous, block)
@@ -210,7 +214,7 @@ proof fn publish_keeps_step(before: Session, newest: Frame<u8>, draft: Frame<u8>
 
 proof fn counts_agree(before: Session, newest: Frame<u8>) {
   spec since = since_for(newest, before.host.buffer.frame())
-  spec size = newest.items.size
+  spec size = newest.items().size
 
   require every at: Int { newest.changes.has(since, at) == before.spare_lacks(at) }
 
