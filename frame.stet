@@ -16,15 +16,17 @@ import ./prefetch { ItemBytes, LineItems, Prefetcher }
 import ./room { Storage, has_excess }
 import ./section { Keep, Since, section_blocks }
 
+// What a draft knows of another copy.
+pub data Peer { version: Int, room: Size }
+
 pub type Frame<T: Plain> {
   storage: Storage<T>,
   // In the writer's draft, this is the version that it will be published as.
   pub readonly version: Int,
-  pub readonly base_version: Int,
-  // The room of the other two copies. Only a draft's room changes, so these stay true for as long
-  // as this frame is the draft, and the writer needs no lock to know them.
-  pub readonly previous_room: Size,
-  pub readonly base_room: Size,
+  // The other two copies. Only a draft's version and room change, so these stay true for as long as
+  // this frame is the draft, and the writer needs no lock to know them.
+  pub readonly previous: Peer,
+  pub readonly base: Peer,
   pub readonly changes: Changes,
   // The latest writes, each of which began where the one before it ended. They only go into
   // `changes` when the run ends, so a loop over neighbors costs one comparison for each.
@@ -34,6 +36,7 @@ pub type Frame<T: Plain> {
 }
   claim @changes.is_valid() and @changes.limit == @items().size
   claim @run_start <= @run_end <= @items().size
+  claim @version == 0 or @previous.version == @version - 1
 
 pub inline fn Frame.items(self) -> [T] { @storage.items }
 
@@ -50,7 +53,7 @@ pub spec fn Frame.records(self, since: Since, block: Int) -> Bool {
 
 // Whether it records a write to a block since one of the two versions that it remembers.
 pub spec fn Frame.records_after(self, version: Int, block: Int) -> Bool {
-  version < @version and @records(if version == @base_version { :base } else { :previous }, block)
+  version < @version and @records(if version == @base.version { :base } else { :previous }, block)
 }
 
 // Whether all that it records is in its marks, which is where the other copies look.
@@ -59,7 +62,7 @@ pub spec fn Frame.is_finished(self) -> Bool { @run_start == @run_end }
 // Whether it records just what `before` does, and the blocks that have a position in `start..end`.
 pub spec fn Frame.extends(self, before: Frame<T>, start: Int, end: Int) -> Bool {
   @version == before.version
-    and @base_version == before.base_version
+    and @base.version == before.base.version
     and @changes.shift == before.changes.shift
     and every since: Since {
       every block: Int {
@@ -72,7 +75,7 @@ pub spec fn Frame.extends(self, before: Frame<T>, start: Int, end: Int) -> Bool 
 // The same after a change of size, which forgets the blocks that the frame no longer has.
 pub spec fn Frame.extends_resized(self, before: Frame<T>, start: Int, end: Int) -> Bool {
   @version == before.version
-    and @base_version == before.base_version
+    and @base.version == before.base.version
     and @changes.shift == before.changes.shift
     and every since: Since {
       every block: Int {
@@ -85,19 +88,18 @@ pub spec fn Frame.extends_resized(self, before: Frame<T>, start: Int, end: Int) 
 // Returns version 0.
 pub fn Frame.new(take items: List<T>, shift: BlockShift, line_items: LineItems) -> Frame<T> {
   claim identical(result.items(), items) and result.changes.shift == shift
-  claim result.version == 0 and result.base_version == 0 and result.is_finished()
+  claim result.version == 0 and result.base.version == 0 and result.is_finished()
   claim every since: Since {
     every block: Int { not result.records(since, block) }
   }
 
   changes = Changes.new(items.size, shift)
-  room = items.size
+  first = Peer { version: 0, room: items.size }
   Frame {
     storage: Storage.new(items),
     version: 0,
-    base_version: 0,
-    previous_room: room,
-    base_room: room,
+    previous: first,
+    base: first,
     changes,
     prefetcher: Prefetcher.new(line_items),
   }
@@ -216,7 +218,7 @@ pub fn Frame.has_writes(self) -> Bool {
 
 // Whether a draft, or one of the other two copies, has room that recycling it would give back.
 pub fn Frame.finds_excess_room(self) -> Bool {
-  has_excess(max(@room(), max(@previous_room, @base_room)), @items().size)
+  has_excess(max(@room(), max(@previous.room, @base.room)), @items().size)
 }
 
 // Makes a draft ready to be published.
@@ -236,7 +238,7 @@ pub fn Frame.list_changes_since(self, version: Int, edit ranges: List<Range>) {
 }
 
 fn Frame.since(self, version: Int) -> Since {
-  require version == @version - 1 or version == @base_version
+  require version == @version - 1 or version == @base.version
 
   if version == @version - 1 { :previous } else { :base }
 }
@@ -248,9 +250,8 @@ pub fn Frame.catch_up(edit self, newest: Frame<T>, item_bytes: ItemBytes) -> Tra
   spec missed = newest.since(old @version)
 
   claim @version == newest.version + 1 and @items().size == newest.items().size
-  claim @base_version == if missed is :previous { newest.base_version } else { newest.version - 1 }
-  claim @previous_room == newest.room()
-  claim @base_room == if missed is :previous { newest.base_room } else { newest.previous_room }
+  claim @base == if missed is :previous { newest.base } else { newest.previous }
+  claim @previous == Peer { version: newest.version, room: newest.room() }
   claim @changes.shift == newest.changes.shift
 
   // A copy keeps at most four times the room that it needs. Otherwise it only moves if it's full.
@@ -261,7 +262,7 @@ pub fn Frame.catch_up(edit self, newest: Frame<T>, item_bytes: ItemBytes) -> Tra
   // What has changed since the new base is what `newest` changed, and what this copy knew of.
   claim if newest.is_finished() and (old self).is_finished() {
     every block: Int {
-      was_known = @has_block(block) and (old self).records_after(@base_version, block)
+      was_known = @has_block(block) and (old self).records_after(@base.version, block)
       not @records(:previous, block)
         and @records(:base, block) == (newest.records(:previous, block) or was_known)
     }
@@ -287,9 +288,9 @@ pub fn Frame.catch_up(edit self, newest: Frame<T>, item_bytes: ItemBytes) -> Tra
   @match_size(newest.items(), plan)
 
   // The new base is the third copy, which is neither this one nor `newest`.
-  base_version = if since is :previous { newest.base_version } else { newest.version - 1 }
-  is_older = base_version < @version
-  keep = Keep { recent: is_older, earlier: is_older and base_version == @base_version }
+  base = if since is :previous { newest.base } else { newest.previous }
+  is_older = base.version < @version
+  keep = Keep { recent: is_older, earlier: is_older and base.version == @base.version }
 
   spec before = @changes
   source = Source {
@@ -303,9 +304,8 @@ pub fn Frame.catch_up(edit self, newest: Frame<T>, item_bytes: ItemBytes) -> Tra
   transfer =
     source.send(edit @storage.range_to_edit(0, newest.items().size), edit @changes.sections, keep)
   proof all_followed(@changes, before, newest.changes, keep)
-  @base_version = base_version
-  @base_room = if since is :previous { newest.base_room } else { newest.previous_room }
-  @previous_room = newest.room()
+  @base = base
+  @previous = Peer { version: newest.version, room: newest.room() }
   @version = newest.version + 1
   transfer
 }

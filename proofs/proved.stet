@@ -15,8 +15,8 @@ spec fn Session.is_in_step(self) -> Bool {
 
 // Whether the draft has the right room for one of the other two copies.
 spec fn knows_room(draft: Frame<u8>, other: Frame<u8>) -> Bool {
-  (if other.version == draft.version - 1 { other.room() == draft.previous_room })
-    and if other.version == draft.base_version { other.room() == draft.base_room }
+  (if other.version == draft.version - 1 { other.room() == draft.previous.room })
+    and if other.version == draft.base.version { other.room() == draft.base.room }
 }
 
 // After a drop, there's something to publish. Before one, the draft has all that was written.
@@ -40,7 +40,7 @@ spec fn are_in_step(draft: Frame<u8>, spare: Frame<u8>, held: Frame<u8>, writes:
 
   (every write in writes { write.version <= draft.version })
     and max(spare.version, held.version) == draft.version - 1
-    and min(spare.version, held.version) == draft.base_version
+    and min(spare.version, held.version) == draft.base.version
     and matches(draft, writes)
     and matches(spare, writes)
     and matches(held, writes)
@@ -48,7 +48,7 @@ spec fn are_in_step(draft: Frame<u8>, spare: Frame<u8>, held: Frame<u8>, writes:
     and differ_by(held, draft, writes)
     and if held.version < spare.version {
       differ_by(held, spare, writes)
-        and (held.version == spare.version - 1 or held.version == spare.base_version)
+        and (held.version == spare.version - 1 or held.version == spare.base.version)
     }
 }
 
@@ -68,7 +68,7 @@ spec fn matches(frame: Frame<u8>, writes: [Write]) -> Bool {
           and has_write(writes, frame.version - 1, frame.version, shift, block))
       and frame.records(:base, block)
         == (frame.has_block(block)
-          and has_write(writes, frame.base_version, frame.version, shift, block))
+          and has_write(writes, frame.base.version, frame.version, shift, block))
   }
 }
 
@@ -147,7 +147,7 @@ proof fn marks_are_missed(newest: Frame<u8>, older: Frame<u8>, writes: [Write]) 
   spec shift = newest.changes.shift
 
   require newest.is_finished() and matches(newest, writes) and differ_by(older, newest, writes)
-  require older.version == newest.version - 1 or older.version == newest.base_version
+  require older.version == newest.version - 1 or older.version == newest.base.version
 
   claim every at in 0..newest.items().size {
     newest.changes.has(since, at)
@@ -184,7 +184,7 @@ proof fn publish_keeps_step(before: Session, newest: Frame<u8>, draft: Frame<u8>
 
   require newest.extends(was, 0, 0) and newest.is_finished() and newest.items() == was.items()
   require draft.items() == was.items() and draft.changes.shift == was.changes.shift
-  require draft.version == was.version + 1 and draft.base_version == held.version
+  require draft.version == was.version + 1 and draft.base.version == held.version
   require every block: Int {
     not draft.records(:previous, block)
       and draft.records(:base, block)
