@@ -23,6 +23,7 @@ import ./changes
 import ./copier
 import ./frame { Frame }
 import ./prefetch { items_per_line }
+import ./report { Report }
 
 // The positions from `start` up to, but not including, `end`.
 pub type Range = changes.Range
@@ -247,19 +248,8 @@ pub unique type Reader<T: Plain> {
   // An empty frame, which stands in during a swap. It's kept so that a swap needn't allocate one.
   placeholder: Frozen<Frame<T>>,
   has_looked: Bool = false,
-  changed: List<Range> = [],
-  // The size of the largest state whose ranges `changed` may still have room for.
-  largest_size: Size = 0,
-  // The most ranges that `changed` has had since it last gave memory back. A full list doubles its
-  // room, so it has room for up to twice as many.
-  most_ranges: Size = 0,
-  // How many refreshes in a row have had under half that many.
-  sparse_looks: Int where 0 <= it < max_sparse_looks = 0,
+  report: Report = Report.new(),
 }
-
-// The reader's list of ranges is cut to fit after this many refreshes that leave most of it unused.
-// Cutting it at once would have a display that's faster than the writer grow it for every version.
-const max_sparse_looks = 100
 
 pub fn Reader.open(buffer: port TripleBuffer<T>) -> Reader<T> fails AlreadyOpen {
   buffer.take_reader() else fail AlreadyOpen.reader
@@ -275,47 +265,22 @@ pub fn Reader.refresh(edit self, buffer: port TripleBuffer<T>) {
   @frame = @placeholder
   @frame = buffer.hold_newest(@buffer_id) else panic("the reader belongs to another triple buffer")
 
-  @clear_changes()
-  if not @has_looked {
-    @has_looked = true
-    if not @frame.items().is_empty() { @changed.push(Range { start: 0, end: @frame.items().size }) }
-  } else if @frame.version > seen_version {
-    @frame.list_changes_since(seen_version, edit @changed)
-  }
-
-  @fit_changes()
-}
-
-// Empties the list of ranges. Like a copy, it gives its memory back once the state is much smaller.
-inline fn Reader.clear_changes(edit self) {
   size = @frame.items().size
-  if 4 * size < @largest_size {
-    @changed = []
-    @largest_size = size
-    @most_ranges = 0
-  } else {
-    @changed.clear()
-    @largest_size = max(@largest_size, size)
-  }
-}
+  @report.refill(size, (edit ranges) => {
+    if not @has_looked {
+      if size > 0 { ranges.push(Range { start: 0, end: size }) }
+    } else if @frame.version > seen_version {
+      @frame.list_changes_since(seen_version, edit ranges)
+    }
+  })
 
-// Gives back the list's spare room once the ranges have been few for long enough.
-inline fn Reader.fit_changes(edit self) {
-  count = @changed.size
-  if 2 * count >= @most_ranges {
-    (@most_ranges, @sparse_looks) = (max(@most_ranges, count), 0)
-  } else if @sparse_looks + 1 < max_sparse_looks {
-    @sparse_looks += 1
-  } else {
-    @changed.shrink_to_fit()
-    (@most_ranges, @sparse_looks) = (count, 0)
-  }
+  @has_looked = true
 }
 
 // Returns ranges that cover everything written between the last two calls of `refresh`, in skipped
 // versions too, cut off at the size of `items`. They're in order, and don't touch. After the first
 // call, they cover the whole state.
-pub fn Reader.changes(self) -> [Range] { @changed }
+pub fn Reader.changes(self) -> [Range] { @report.ranges }
 
 pub fn Reader.items(self) -> [T] { @frame.items() }
 
