@@ -17,7 +17,7 @@ fn positions_since(frame: Frame<Int>, version: Int) -> List<Int> {
 }
 
 // Version n writes n at position n, so the changes since version v are exactly v + 1 to n.
-test "every pattern of skipped versions leaves each copy with exactly what it missed" {
+test "every pattern of unseen versions leaves each copy with exactly what it missed" {
   zeros = List.filled(size, 0)
   for pattern in 0..1 << 8 {
     var draft = Frame.first_draft(zeros, 0, 1)

@@ -39,7 +39,8 @@ spec fn Session.was_written(self, seen: Int, latest: Int, at: Int) -> Bool {
 
 // Whether the spare copy has missed a write to a position's block, counting the unpublished ones.
 spec fn Session.spare_lacks(self, at: Int) -> Bool {
-  0 <= at < @writer.items().size and @was_written(@host.buffer.frame().version, @published.size, at)
+  0 <= at < @writer.items().size
+    and @was_written(@host.buffer.spare_frame().version, @published.size, at)
 }
 
 // Whether a write had any items, and came after the newest version.
@@ -57,7 +58,7 @@ spec fn Session.newest(self) -> [u8] { @published.last() else [] }
 spec fn Session.has_excess_room(self) -> Bool {
   most = 4 * @writer.items().size
   @writer.frame().room() > most
-    or @host.buffer.frame().room() > most
+    or @host.buffer.spare_frame().room() > most
     or @reader.frame().room() > most
 }
 
@@ -265,26 +266,26 @@ pub fn Session.publish(edit self) -> Transfer {
 
   // Rule 7: the draft is swapped for the spare copy, which gives back any excess room.
   claim if result is not :skipped {
-    @host.buffer.frame().room() == (old @writer).frame().room()
-      and @host.buffer.frame().version > @reader.version()
+    @host.buffer.spare_frame().room() == (old @writer).frame().room()
+      and @host.buffer.spare_frame().version > @reader.version()
       and @writer.frame().room() <= 4 * size
   }
 
   spec before = self
-  proof unfold are_in_step(@writer.frame(), @host.buffer.frame(), @reader.frame(), @writes)
+  proof unfold are_in_step(@writer.frame(), @host.buffer.spare_frame(), @reader.frame(), @writes)
   proof writer_knows_idleness(before)
   transfer = with World = edit @host { @writer.publish(World) }
   if transfer is :skipped { return transfer }
   @published = proof_only(@published + [before.writer.items()])
-  proof marks_are_missed(@host.buffer.frame(), before.host.buffer.frame(), @writes)
-  proof counts_agree(before, @host.buffer.frame())
-  proof publish_keeps_step(before, @host.buffer.frame(), @writer.frame())
+  proof marks_are_missed(@host.buffer.spare_frame(), before.host.buffer.spare_frame(), @writes)
+  proof counts_agree(before, @host.buffer.spare_frame())
+  proof publish_keeps_step(before, @host.buffer.spare_frame(), @writer.frame())
   transfer
 }
 
 pub fn Session.refresh(edit self) {
   spec seen = (old @reader).version()
-  spec spare = (old @host).buffer.frame()
+  spec spare = (old @host).buffer.spare_frame()
   spec held = (old @reader).frame()
 
   // Rule 2: the reader gets the newest version, and never an older one than before.
@@ -306,7 +307,7 @@ pub fn Session.refresh(edit self) {
   claim @published == old @published and @writes == old @writes and identical(@writer, old @writer)
 
   // The two finished copies keep their room, and trade places if the spare one is newer.
-  claim (@reader.frame().room(), @host.buffer.frame().room())
+  claim (@reader.frame().room(), @host.buffer.spare_frame().room())
     == if held.version < spare.version {
       (spare.room(), held.room())
     } else {

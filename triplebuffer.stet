@@ -57,9 +57,9 @@ pub port type TripleBuffer<T: Plain> {
 }
 
 // Returns a buffer whose version 0 is `initial`. By default, a block is as many items as fit in a
-// cache line. `item_bytes` affects only speed, and how closely ranges fit the changes. With
-// `skip_idle_publishes`, a publish makes a version only if an item was written or dropped, or a
-// copy has room to give back.
+// cache line. Besides that, `item_bytes` decides when a full copy is cheaper than a patch, and so
+// which of them `publish` makes and reports. With `skip_idle_publishes`, a publish makes a version
+// only if an item was written or dropped, or a copy has room to give back.
 pub fn TripleBuffer.new(
   take initial: List<T>,
   item_bytes: ItemBytes,
@@ -277,12 +277,13 @@ pub fn Reader.refresh(edit self, buffer: port TripleBuffer<T>) {
   @has_looked = true
 }
 
-// Returns ranges that cover everything written between the last two calls of `refresh`, in skipped
-// versions too, cut off at the size of `items`. They're in order, and don't touch. After the first
-// call, they cover the whole state.
+// Returns ranges that cover everything written between the last two calls of `refresh`, even in
+// versions that the reader never saw, cut off at the size of `items`. They're in order, and don't
+// touch. After the first call, they cover the whole state.
 pub fn Reader.changes(self) -> [Range] { @report.ranges }
 
 pub fn Reader.items(self) -> [T] { @frame.items() }
 
-// Returns how many times the writer had published when the state was as `items` shows it.
+// Returns the number of the version that `items` shows. The initial state is 0, and each publish
+// that isn't skipped adds 1.
 pub fn Reader.version(self) -> Int { @frame.version }

@@ -24,7 +24,7 @@ test "the reader sees a write only once it's published and the reader has refres
   }
 }
 
-test "the reader skips to the newest version, and stays there" {
+test "the reader goes straight to the newest version, and stays there" {
   with World = zeros(5) {
     var writer = Writer.open(World), reader = Reader.open(World)
     for at in 0..4 {

@@ -2,7 +2,7 @@ part of proved
 
 // What stays true from each call to the next.
 spec fn Session.is_in_step(self) -> Bool {
-  spare = @host.buffer.frame()
+  spare = @host.buffer.spare_frame()
   @host.buffer.serves(@writer, @reader)
     and @writer.frame().version == @published.size
     and is_version(spare, @published)
@@ -91,7 +91,7 @@ proof fn write_keeps_step(before: Session, draft: Frame<u8>, start: Int, end: In
     start <= at < end or draft.items()[at] == was.items()[at]
   }
 
-  claim are_in_step(draft, before.host.buffer.frame(), before.reader.frame(), writes)
+  claim are_in_step(draft, before.host.buffer.spare_frame(), before.reader.frame(), writes)
 
   prove every at in 0..was.items().size {
     if start <= at < end {
@@ -113,7 +113,7 @@ proof fn resize_keeps_step(before: Session, draft: Frame<u8>, start: Int, end: I
     start <= at < end or at < was.items().size and draft.items()[at] == was.items()[at]
   }
 
-  claim are_in_step(draft, before.host.buffer.frame(), before.reader.frame(), writes)
+  claim are_in_step(draft, before.host.buffer.spare_frame(), before.reader.frame(), writes)
 
   prove every at in 0..draft.items().size {
     if start <= at < end { touches(start, end, shift, at >> shift) }
@@ -169,7 +169,12 @@ proof fn writer_knows_idleness(session: Session) {
     == not (session.writer.knows_of_drop() or any block: Int { draft.records(:previous, block) })
   claim if is_idle { draft.items() == session.newest() }
 
-  unfold are_in_step(draft, session.host.buffer.frame(), session.reader.frame(), session.writes)
+  unfold are_in_step(
+    draft,
+    session.host.buffer.spare_frame(),
+    session.reader.frame(),
+    session.writes,
+  )
   prove every write in session.writes {
     if session.is_unpublished(write) and not session.writer.knows_of_drop() {
       draft.records(:previous, write.start >> draft.changes.shift)
@@ -179,7 +184,7 @@ proof fn writer_knows_idleness(session: Session) {
 
 proof fn publish_keeps_step(before: Session, newest: Frame<u8>, draft: Frame<u8>) {
   spec was = before.writer.frame()
-  spec spare = before.host.buffer.frame()
+  spec spare = before.host.buffer.spare_frame()
   spec held = before.reader.frame()
 
   require newest.extends(was, 0, 0) and newest.is_finished() and newest.items() == was.items()
@@ -213,7 +218,7 @@ proof fn publish_keeps_step(before: Session, newest: Frame<u8>, draft: Frame<u8>
 }
 
 proof fn counts_agree(before: Session, newest: Frame<u8>) {
-  spec since = since_for(newest, before.host.buffer.frame())
+  spec since = since_for(newest, before.host.buffer.spare_frame())
   spec size = newest.items().size
 
   require every at: Int { newest.changes.has(since, at) == before.spare_lacks(at) }

@@ -2,7 +2,7 @@ part of triplebuffer
 
 // These let proved.stet speak of private fields.
 
-internal spec fn TripleBuffer.frame(self) -> Frame<T> { @spare.value }
+internal spec fn TripleBuffer.spare_frame(self) -> Frame<T> { @spare.value }
 
 internal spec fn Writer.frame(self) -> Frame<T> { @draft }
 
