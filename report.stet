@@ -6,6 +6,7 @@
 // on for a while. Otherwise a display that's faster than the writer would grow it for each version.
 
 import ./changes { Range }
+import ./frame { Frame }
 import ./room { has_excess }
 
 const max_sparse_looks = 100
@@ -22,13 +23,17 @@ pub type Report {
 
 pub fn Report.new() -> Report { Report {} }
 
-// Replaces the ranges with those that `fill` adds to an empty list, for a state of `size` items.
-pub inline fn Report.refill(edit self, size: Size, fill: fn(edit List<Range>)) {
+// Lists what has changed in `frame` since the version that the reader last saw, if it saw one.
+pub inline fn Report.refill<T: Plain>(edit self, frame: Frame<T>, seen_version: Int?) {
+  size = frame.items().size
   if has_excess(@largest_size, size) { self = Report {} } else { @ranges.clear() }
-  fill(edit @ranges)
+  match seen_version {
+    none => if size > 0 { @ranges.push(Range { start: 0, end: size }) }
+    some(seen) => if frame.version > seen { frame.list_changes_since(seen, edit @ranges) }
+  }
+
   @largest_size = max(@largest_size, size)
   @most_ranges = max(@most_ranges, @ranges.size)
-
   if not has_excess(@room(), @ranges.size) {
     @sparse_looks = 0
   } else if @sparse_looks + 1 < max_sparse_looks {

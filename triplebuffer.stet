@@ -265,15 +265,7 @@ pub fn Reader.refresh(edit self, buffer: port TripleBuffer<T>) {
   @frame = @placeholder
   @frame = buffer.hold_newest(@buffer_id) else panic("the reader belongs to another triple buffer")
 
-  size = @frame.items().size
-  @report.refill(size, (edit ranges) => {
-    if not @has_looked {
-      if size > 0 { ranges.push(Range { start: 0, end: size }) }
-    } else if @frame.version > seen_version {
-      @frame.list_changes_since(seen_version, edit ranges)
-    }
-  })
-
+  @report.refill(@frame, if @has_looked { seen_version } else { none })
   @has_looked = true
 }
 
