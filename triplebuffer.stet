@@ -265,7 +265,7 @@ pub fn Reader.refresh(edit self, buffer: port TripleBuffer<T>) {
   @frame = @placeholder
   @frame = buffer.hold_newest(@buffer_id) else panic("the reader belongs to another triple buffer")
 
-  @report.refill(@frame, if @has_looked { seen_version } else { none })
+  @report.refill(@frame, seen_version, is_first_look: not @has_looked)
   @has_looked = true
 }
 
