@@ -148,9 +148,10 @@ pub fn Frame.append(edit self, items: [T]) {
   claim @extends_resized(old self, (old self).items().size, @items().size)
 
   start = @items().size
+  end = start + items.size
   @storage.append(items)
-  @changes.resize(@items().size)
-  @record(start, @items().size)
+  @changes.resize(end)
+  @record(start, end)
 }
 
 // Drops the items from `size` on. Their room is kept at least until the copy is recycled.

@@ -40,6 +40,8 @@ pub inline fn Storage.append(edit self, items: [T]) {
 
 // Adds the items of `longer` that this list is too short for. It may take the others too.
 pub inline fn Storage.lengthen(edit self, longer: [T], is_worth_sharing: Bool) {
+  require longer.size > @items.size
+
   // Only one core can lengthen a list. So a large one that has to move, and will fill its new room,
   // is made afresh on all of them.
   if is_worth_sharing and longer.size >= 2 * @room {
