@@ -67,7 +67,7 @@ internal inline fn Source.send(
   edit sections: [Section],
   keep: Keep,
 ) -> Transfer {
-  proved require @is_valid()
+  proved require @changes.is_valid() and @changes.limit == @items.size
   proved require items.size == @items.size and sections.size == @changes.sections.size
   claim have_followed(sections, old sections, @changes.sections, keep, sections.size)
   claim @has_sent(items, old items, items.size)
@@ -112,7 +112,8 @@ internal inline fn Source.send(
 inline fn Source.send_section(self, index: Size, edit stale: [T]) -> Size {
   spec offset = @changes.section_start(index)
 
-  proved require @is_valid() and index < @changes.sections.size
+  proved require @changes.is_valid() and @changes.limit == @items.size
+  proved require index < @changes.sections.size
   proved require stale.size == @changes.section_start(index + 1) - offset
   claim never panics
   claim result == @sent_count(offset, offset + stale.size)

@@ -17,8 +17,6 @@ pub spec fn have_followed(
   }
 }
 
-spec fn Source.is_valid(self) -> Bool { @changes.is_valid() and @changes.limit == @items.size }
-
 spec fn Source.sends(self, at: Int) -> Bool { @plan.is_whole or @changes.has(@since, at) }
 
 // Whether an older copy has been sent what the plan says below `done`, and nothing else.

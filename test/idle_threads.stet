@@ -6,7 +6,7 @@
 import cores
 import random
 import triplebuffer { Reader, TripleBuffer, Writer }
-import ./helpers/display { redraw }
+import ../tests/display { redraw }
 
 data Stamp { round: Int = 0, first_version: Int = 0 }
 

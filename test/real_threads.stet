@@ -4,7 +4,7 @@ import cores
 import random
 import triplebuffer { Reader, TripleBuffer, Writer }
 import ./helpers/checks { Broken }
-import ./helpers/display { redraw }
+import ../tests/display { redraw }
 
 locked port World = TripleBuffer<u8>
 

@@ -1,7 +1,7 @@
 // Compares the package with a plain version, which keeps a whole copy of every published version.
 import random
 import triplebuffer { BlockSize, Reader, Transfer, TripleBuffer, Writer }
-import /test/helpers/display { redraw }
+import ./display { redraw }
 
 locked port World = TripleBuffer<u8>
 

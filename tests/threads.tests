@@ -1,7 +1,7 @@
 // Runs the writer and the reader on two cores, in many orders.
 import cores
 import triplebuffer { AlreadyOpen, Reader, TripleBuffer, Writer }
-import /test/helpers/display { redraw }
+import ./display { redraw }
 
 locked port World = TripleBuffer<Int>
 
