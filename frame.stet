@@ -19,20 +19,22 @@ import ./section { Keep, Since, section_blocks }
 // What a draft knows of another copy.
 pub data Peer { version: Int, room: Size }
 
+// The fields that a write uses come first. Past 128 bytes, they'd take longer instructions to
+// reach, and a loop of writes was then about a tenth slower.
 pub type Frame<T: Plain> {
   storage: Storage<T>,
-  // In the writer's draft, this is the version that it will be published as.
-  pub readonly version: Int,
-  // The other two copies. Only a draft's version and room change, so these stay true for as long as
-  // this frame is the draft, and the writer needs no lock to know them.
-  pub readonly previous: Peer,
-  pub readonly base: Peer,
   pub readonly changes: Changes,
   // The latest writes, each of which began where the one before it ended. They only go into
   // `changes` when the run ends, so a loop over neighbors costs one comparison for each.
   run_start: Size = 0,
   run_end: Size = 0,
   prefetcher: Prefetcher,
+  // In the writer's draft, this is the version that it will be published as.
+  pub readonly version: Int,
+  // The other two copies. Only a draft's version and room change, so these stay true for as long as
+  // this frame is the draft, and the writer needs no lock to know them.
+  pub readonly previous: Peer,
+  pub readonly base: Peer,
 }
   claim @changes.is_valid() and @changes.limit == @items().size
   claim @run_start <= @run_end <= @items().size
