@@ -27,19 +27,9 @@
    on, a resting state soon stops making versions: three rounds of publish and refresh are enough.
 
 ## Other rules
-- The state is a list of any plain type, and positions count items. With `u8`, an item is a byte.
-- The reader's first look reports the whole state, at its size then.
-- An item counts as changed once it's written, added or passed to `range_to_edit`, even if its value
-  stays the same.
-- Dropping an item isn't a write, and doesn't undo one: what's left of its block is still reported.
-- The reader's list of ranges is cut to fit at the 100th refresh in a row with under half as many
-  ranges as the most that it has had since it was last cut.
-- A copy's move to other memory isn't reported.
-- Publishing with no writes still makes a new version, which has no changed ranges. A buffer that
-  was made to skip idle publishes skips it, unless an item was dropped since the last version, or
-  one of the three copies has room for more than four times the state.
+- Dropping an item doesn't undo a write to it: what's left of its block is still reported.
 - Publishing an empty state reports a full copy, since no patch is cheaper, unless it's skipped.
 - A full copy doesn't widen the ranges that the reader is given.
-- Before its first `refresh`, the reader shows version 0 and no ranges.
-- A side that's dropped can't be opened again. A dropped writer's unpublished writes are lost, and
-  the other side carries on either way. A dropped reader's copy is freed with the buffer.
+- The reader's list of ranges counts as having room for twice the most ranges that it has had since
+  it last gave memory back. That's the room of which a refresh has to fill a quarter.
+- A dropped writer's unpublished writes are lost. A dropped reader's copy is freed with the buffer.

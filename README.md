@@ -1,13 +1,34 @@
 # triplebuffer
-A triple buffer for large shared state. One thread updates the state and publishes versions, while
-another reads the newest version at its own pace. They rotate three copies, and each holds the lock
-only to swap two pointers. A recycled copy is patched with just the ranges that it missed, or copied
-whole if that's cheaper. The reader is told which ranges changed since its last look. The state can
-grow and shrink.
+This is a triple buffer for large shared state. One thread updates the state and publishes versions
+of it, while another reads the newest version at its own pace, as a simulation and its display do.
+They rotate three copies, and each side holds the lock only to swap two pointers.
 
-## Using it
-Add it with `stet add PATH/TO/triplebuffer local/triplebuffer`, and put `may use Random` below its
-entry in package.stet. It draws one number for each buffer, to notice a mix-up between two of them.
+A plain triple buffer copies the whole state for every version. This one sends a recycled copy just
+the ranges that it missed, and tells the reader which ranges changed since its last look. So it wins
+when the state is large and each version changes a small part of it. When the changes are too many
+to patch, it makes a full copy too, and a plain triple buffer would spare you the record keeping.
+
+These times are from bench/main.stet, on four shared Xeon cores, and can vary twofold between runs.
+The writes are of 8 scattered bytes, and the reader looks at every version.
+
+| State | A plain full copy | `publish` after 100 writes | After one per 4 KiB | After one per 128 bytes |
+|-|-|-|-|-|
+| 1 MiB | 65 µs | 8 µs | 18 µs | 95 µs, copied whole |
+| 64 MiB | 14 ms | 18 µs | 0.45 ms | 5 ms, copied whole |
+| 1 GiB | 230 ms | 60 µs | 7 ms | 75 ms, copied whole |
+
+## Running it
+In an empty folder, make a tool's project and add the package. The last line lets it draw one random
+number for each buffer, which is how it notices a mix-up between two of them.
+
+```sh
+stet new . tool empty
+stet add PATH/TO/triplebuffer local/triplebuffer
+echo '  may use Random' >> package.stet
+```
+
+Replace src/main.stet with this program. One thread publishes 100 versions of a million floats, and
+the other keeps a screen up to date by copying only what changed.
 
 ```stet
 import cores
@@ -34,7 +55,7 @@ fn display() {
     }
   }
 
-  Console.print("{screen[99_000]}")  // 99
+  Console.print("{screen[99_000]}")
 }
 
 fn main() {
@@ -44,48 +65,22 @@ fn main() {
 }
 ```
 
-The state is a list of any plain type, such as bytes, floats or records of those, and may be empty.
-Positions count items.
+Run it with `stet run`. It prints:
 
-| Call | What it does |
-|-|-|
-| `TripleBuffer.new(initial, item_bytes)` | Makes a buffer whose version 0 is `initial`. `item_bytes` is the size of one item, and affects only speed and the default block size. |
-| `Writer.open(port)`, `Reader.open(port)` | Returns that side. A second call fails with `AlreadyOpen`. |
-| `writer.items()` | The state, with every write so far. |
-| `writer.set(at, item)`, `writer.write(start, items)` | Overwrites items. |
-| `writer.range_to_edit(start, end)` | Returns a slice to change in place, as in `writer.range_to_edit(0, 64).fill(0)`. |
-| `writer.resize(size, filler)` | Drops items from the end, or adds copies of `filler` there. |
-| `writer.append(items)` | Adds items at the end. |
-| `writer.remove(at)` | Removes an item and returns it. The last item moves into the gap, as in a list's `swap_remove`. |
-| `writer.publish(port)` | Makes the next version. Returns `:patched(item_count)` or `:copied_whole`, which you may ignore. In a buffer that skips idle publishes, it may return `:skipped` instead. |
-| `reader.refresh(port)` | Moves to the newest version, without waiting for one. |
-| `reader.items()`, `reader.version()` | That version, which stays the same until the next `refresh`. |
-| `reader.changes()` | The ranges written between the last two refreshes, in order and merged, and cut off at the reader's size. After the first refresh, it's the whole state. |
+```text
+99
+```
 
-Changes are tracked in blocks, which are a 64-byte cache line by default, so a range may include
-some neighbors of what was written. Pass `block_size: 1` to `new` for exact ranges, or any other
-power of two. Small blocks cost time: with 256 million of them, even a tiny publish takes 0.4 ms.
+demo/main.stet is a larger example, which walks Langton's ant over 16 million cells. To see it, run
+`stet build demo/main.stet -o tmp/demo && tmp/demo` in this package's folder.
 
-**Publish from `main` or a thread of `cores.each`.** Inside a server's request, **a server's
-background job** (`router.background`), a pool's worker or `tasks.isolated`, Stet copies a value
-that's handed to other threads. The results are the same there, but every `publish` that isn't
-skipped copies the whole state twice, even if it reports a patch. For 64 MiB that's about 75 ms, in
-place of microseconds. The reader can run in any of those at no such cost.
-[In a server](#in-a-server) shows where to put a simulation.
+### In a server
+This example listens on a port, which a tool's project doesn't allow. So set up its folder as above,
+but with `stet new . server empty` as the first command.
 
-**In JavaScript and Go, every `publish` that isn't skipped copies the whole state,** wherever it's
-called, and whatever it reports. That's a program built as a script (`--js`), a web page, and a
-library built with `--lib js` or `--lib go`. Stet can't tell there that a shared value has only one
-owner left. For 64 MiB it takes about 55 ms in JavaScript, and 10 to 30 ms in Go. Wasm has no such
-cost, so JavaScript can call a library that's built with `--lib wasm`.
-
-demo/main.stet is a larger example, which walks Langton's ant over 16 million cells. To run it:
-
-    stet build demo/main.stet -o tmp/demo && tmp/demo
-
-## In a server
-Give the simulation a thread of its own, **beside `http.serve` and not in `router.background`.**
-This one drops a grain of sand on 64 MiB of cells for each version:
+The simulation needs a thread of its own beside `http.serve`, and shouldn't go in
+`router.background`, for a reason that's under [Limits](#limits). This one drops a grain of sand on
+64 MiB of cells for each version.
 
 ```stet
 import cores
@@ -137,13 +132,49 @@ fn main() {
 }
 ```
 
-`curl localhost:8080` then prints a line such as `version 1830 has 1830 grains`. The server doesn't
-restart this thread as it would a background job, so a panic there ends the process.
+Start it with `stet run`, and `curl localhost:8080` then prints a line such as
+`version 1830 has 1830 grains`. The server doesn't restart the simulation's thread as it would a
+background job, so a panic there ends the process.
 
-## Changing the size
-The size is part of a version, so the reader's changes only at a `refresh`. An added item counts as
-written, and so does the gap that `remove` fills. Dropping an item isn't a write, so a state can
-shrink with no ranges. A display first cuts or pads its picture, and then copies in the ranges:
+## Calls and options
+The state is a list of any plain type, such as bytes, floats or records of those, and may be empty.
+Positions count items.
+
+| Call | What it does |
+|-|-|
+| `TripleBuffer.new(initial, item_bytes)` | Makes a buffer whose version 0 is `initial`. |
+| `Writer.open(port)`, `Reader.open(port)` | Returns that side. A second call fails with `AlreadyOpen`. |
+| `writer.items()` | Returns the state, with every write so far. |
+| `writer.set(at, item)`, `writer.write(start, items)` | Overwrites items. |
+| `writer.range_to_edit(start, end)` | Returns a slice to change in place, as in `writer.range_to_edit(0, 64).fill(0)`. |
+| `writer.resize(size, filler)` | Drops items from the end, or adds copies of `filler` there. |
+| `writer.append(items)` | Adds items at the end. |
+| `writer.remove(at)` | Removes an item and returns it. The last item moves into the gap, as in a list's `swap_remove`. |
+| `writer.publish(port)` | Makes the next version, and brings a recycled copy up to date. It returns `:patched(item_count)`, `:copied_whole` or `:skipped`, which you may ignore. |
+| `reader.refresh(port)` | Moves to the newest version, without waiting for one. |
+| `reader.items()`, `reader.version()` | Returns that version's items or its number, which stay the same until the next `refresh`. |
+| `reader.changes()` | Returns the ranges written between the last two refreshes, in order and merged, and cut off at the reader's size. After the first refresh, that's the whole state. |
+
+| Argument of `new` | What it does |
+|-|-|
+| `item_bytes` | Gives the size of one item in memory. It sets the default block size, and decides when a full copy is cheaper than a patch, and so what `publish` reports. |
+| `block_size` | Sets how many items are tracked together, which has to be a power of two. A range may include the rest of a written block, so pass 1 for exact ranges. By default, a block fits in a 64-byte cache line. |
+| `skip_idle_publishes` | Lets a publish with nothing to show make no version. By default it's off, and every publish makes a version, so a program can count its ticks by them. |
+
+A position outside the state's current size panics. So does passing another buffer's port, except in
+a skipped publish, which doesn't use its port.
+
+### What counts as written
+An item counts as written once it's overwritten, added or lent by `range_to_edit`, even if its value
+stays the same. So does the gap that `remove` fills. Writing or appending no items doesn't count,
+and nor does resizing to the same size.
+
+Write in ascending order where you can. A write that begins where the last one ended costs one
+comparison to record, so `set` in a loop takes about 1.5 ns an item.
+
+### Changing the size
+The size is part of a version. Dropping an item isn't a write, so a state can shrink with no ranges.
+A display should first cut or pad its picture to the reader's size, and then copy in the ranges.
 
 ```stet
 import cores
@@ -180,7 +211,7 @@ fn display() {
     }
   }
 
-  Console.print("{picture.size}")  // 20
+  Console.print("{picture.size}")
 }
 
 fn main() {
@@ -190,22 +221,16 @@ fn main() {
 }
 ```
 
-**Each copy may keep room for up to four times the state.**
-- A copy that runs out of room at least doubles it, and may move to do so. That isn't reported.
-- If the state is under a quarter of a copy's room when a `publish` recycles that copy, its room is
-  cut to fit. Until then it keeps what it had. So all three have followed after three versions with
-  refreshes between them, but a reader that stops refreshing keeps its copy however large it is.
-- The reader's list of ranges gives its room back in the same way, at a `refresh`. At any size, it's
-  also cut to fit by the 100th refresh in a row that fills under a quarter of it. Refreshes that
-  find no new version count.
-- `new` makes three copies that just fit, and frees the list that you pass, with any spare capacity.
-  It does that after the first copy, so it never holds four.
+It prints:
 
-## Skipping idle publishes
-By default every `publish` makes a version, so a program can count its ticks by them. If a paused
-simulation shouldn't make the display redraw, pass `skip_idle_publishes: true` to `new`. Then a
-publish is skipped if no item has been written or dropped since the last version, and no copy has
-room for more than four times the state:
+```text
+20
+```
+
+### Skipping idle publishes
+Turn this on if a paused simulation shouldn't make the display redraw. A publish is then skipped if
+no item has been written or dropped since the last version, and no copy has too much room, as
+[Memory and cores](#memory-and-cores) defines that.
 
 ```stet
 import local/triplebuffer { TripleBuffer, Writer }
@@ -217,66 +242,71 @@ fn main() {
   with World = TripleBuffer.new(sevens, item_bytes: 1, skip_idle_publishes: true) {
     var writer = Writer.open(World)
     writer.set(10, 1)
-    Console.print("{writer.publish(World)}")  // patched(64)
-    Console.print("{writer.publish(World)}")  // skipped
+    Console.print("{writer.publish(World)}")
+    Console.print("{writer.publish(World)}")
   }
 }
 ```
 
-- A skipped publish makes no version, uses up no number, takes no lock and copies nothing. The
-  reader and later publishes get just what they would have got without it.
-- Writing the value that's already there counts, and so does adding items and dropping them again.
-  Writing or appending no items doesn't, and nor does resizing to the same size.
-- A state that has only shrunk is published, so that the reader gets its new size.
-- A copy only gives its room back when a publish recycles it. So while any of the three has room for
-  more than four times the state, an idle publish is an ordinary one, and makes a version with no
-  ranges. Three rounds of `publish` and `refresh` are enough to end that.
-- **A reader that holds such a copy and never refreshes keeps every publish from being skipped.** So
-  does one that was dropped with it, or was never opened.
+It prints:
 
-## Speed
-These are from bench/main.stet on four Xeon cores, with scattered 8-byte writes and a reader that
-looks at every version. A triple buffer without catch-up pays for a full copy on every version.
+```text
+patched(64)
+skipped
+```
 
-| State | Full copy | `publish` after 100 writes | after one write per 4 KiB | after one per 128 bytes |
-|-|-|-|-|-|
-| 1 MiB | 50 µs | 5 µs | 9 µs | 70 µs, copied whole |
-| 64 MiB | 9 ms | 11 µs | 0.25 ms | 3.2 ms, copied whole |
-| 1 GiB | 138 ms | 39 µs | 4.8 ms | 63 ms, copied whole |
+A skipped publish makes no version, uses up no number, takes no lock and copies nothing. The reader
+and later publishes get just what they would have got without it. While a copy has too much room, an
+idle publish makes a version with no ranges, so that the copy can be recycled.
 
-bench/grid.stet is a simulation on 8,192 by 8,192 floats, with a display at 60 frames a second. It
-publishes 5,000 versions in about 3.3 s, or 4.7 s on two cores, and peaks at 1,038 MiB, of which the
-three copies and the display's picture are 1,024. bench/patterns.stet times other ways of writing.
+### Memory and cores
+The buffer keeps three copies of the state, six bits for each block (and at least 25 KB), and the
+reader's list of ranges. However far the reader falls behind, no history piles up.
+- A copy that runs out of room at least doubles it, and may move to do so, which isn't reported.
+- A copy has too much room if that's more than four times the state. It's then cut to fit when a
+  publish recycles it. Three rounds of `publish` and `refresh` are enough to recycle all three.
+- The reader's list of ranges gives its room back at the `refresh` that finds the state under a
+  quarter of its largest size. It's also cut to fit by the 100th refresh in a row that fills under a
+  quarter of it, counting those that find no new version.
 
-- **A large publish borrows idle cores,** and so does `TripleBuffer.new`. That takes more CPU time
-  in all. To limit it, set `STET_CORES` or call `cores.at_most`. Each core of a publish takes 32,768
-  blocks at a time, so a state with no more than that is copied by one.
-- **Write in ascending order where you can.** A write that begins where the last one ended costs
-  one comparison to record, so `set` in a loop takes about 1 ns an item.
-- **A state that has grown large publishes like one that started large.** The growth itself costs
-  more than a write: a recycled copy is lengthened first and then patched, and one core does the
-  lengthening unless the state is twice that copy's room or more. Appending or removing one byte
-  takes about 5 ns. bench/sizes.stet times these.
-- **Skipping adds no work to a write,** since `publish` looks at the record of changes that's kept
-  anyway. Only dropping items sets a flag. A skipped publish takes about 3 µs for each GiB of state,
-  with the default blocks.
+A large publish borrows idle cores, and so does `new`. That takes more CPU time in all, which you
+can limit by setting `STET_CORES` or calling `cores.at_most`. Each core of a publish takes 32,768
+blocks at a time, so a state with no more than that is copied by one.
 
-It keeps three copies of the state, six bits for each block (and at least 25 KB), and the reader's
-list of ranges. However many versions the reader skips, no history piles up.
+## Limits
+- **In some places, every publish that isn't skipped copies the whole state,** even if it reports a
+  patch. The results are still right.
+  - That happens inside a server's request or background job (`router.background`), a pool's worker
+    or `tasks.isolated`, where Stet copies a value that's handed to other threads. The state is
+    copied twice, which takes about 45 ms for 64 MiB. So publish from `main` or a thread of
+    `cores.each`. The reader can run in any of those places at no such cost.
+  - It also happens anywhere in a build for JavaScript or Go, where Stet can't tell that a shared
+    value has only one owner left. That's a script (`--js`), a web page, and a library that's built
+    with `--lib js` or `--lib go`. Wasm has no such cost, so JavaScript can call a library that's
+    built with `--lib wasm`.
+- **A buffer has one writer and one reader.** For several tasks to share the reader, have one of
+  them keep it, as the server above does.
+- **A side that's dropped, or whose task panics, can't be opened again.** The other side carries on,
+  and isn't told.
+- **`new` copies the list three times.** Each copy just fits. It frees the list that you pass, with
+  any spare capacity, after the first copy, so it never holds four.
+- **A reader that doesn't refresh keeps its copy, however large that is.** If the copy has too much
+  room, no publish is skipped meanwhile. That includes a reader that was dropped or never opened.
+- **Small blocks cost time.** With 256 million of them, even a tiny publish takes about 0.5 ms.
 
 ## What's proved and what's tested
-**Proved,** for a state of bytes of any size, with any block size. proved.stet opens both sides, and
-then makes the real calls in any order. Those include `resize`, `append` and `remove`, so **every
-promise in this list holds across changes of size.** They're all proved **both with
-`skip_idle_publishes` on and with it off.**
+These promises are proved for a state of bytes of any size, with any block size, and with
+`skip_idle_publishes` both on and off. proved.stet opens both sides, and then makes the real calls
+in any order. Those include `resize`, `append` and `remove`, so every promise holds across changes
+of size.
 - The reader always shows one published version, byte for byte, at that version's size. Writing,
   changing the size and publishing don't change what it shows.
 - `refresh` gives it the newest version, and never an older one than before.
 - Its ranges cover every byte that's new or differs from its last look, which is all that a display
   needs. They're exactly the blocks written since then, even in versions that it never saw, cut off
   at its size, in order and merged. The first look covers everything.
-- `resize`, `append` and `remove` do just what the table says. A position that comes back holds what
-  was just added, and never what was dropped.
+- `resize`, `append` and `remove` do just what the table of calls says. A position that comes back
+  holds what was just added, and never what was dropped.
 - A write changes just the bytes that it names, and `range_to_edit` lends them as they were. After
   `publish`, the writer carries on from exactly what it published. Even after a skipped one, the
   newest version is exactly the writer's state.
@@ -302,7 +332,7 @@ promise in this list holds across changes of size.** They're all proved **both w
 - No valid write, `remove`, `resize`, `append`, `publish` or `refresh` panics, up to 2^48 items and
   2^62 versions. `set` and `write` never allocate.
 
-**Where the proofs stop**
+### Where the proofs stop
 - They take one whole call at a time. Two threads should get the same answers, since all that a call
   shares is read-only, apart from its one swap under Stet's lock. That's an argument, not a proof.
 - The promises are proved for `u8` alone, though the code never looks inside an item. To list their
@@ -317,21 +347,21 @@ promise in this list holds across changes of size.** They're all proved **both w
   threads, a test shows that it doesn't allocate, and nothing checks that it doesn't free. For an
   isolated reader, it may do either.
 
-**Only tested**
-- Two threads at once: in simulated orders, and on real threads with up to 256 MiB of state.
-- The server above, whose requests see whole versions while no publish copies the state.
-- Using one side, or opening it twice, before the other is open, and dropping a side.
-- Other item types, publishing inside `tasks.isolated`, and that `TripleBuffer.new` doesn't panic.
-- That real memory follows the size, and that small appends don't keep moving a copy. Nor does going
-  back and forth between two sizes, if the larger is at most four times the smaller. A wider swing
-  can move a copy at every publish.
-- That real memory comes back while a state rests, that `new` frees a list's spare capacity and
-  never holds four copies, and that the memory for the reader's ranges follows their number.
-- That a skipped publish allocates nothing, even inside `tasks.isolated`.
-- That a large publish doesn't keep the reader waiting for the lock.
-- When a publish asks other cores for help, and that a small publish and its refresh are quick.
+### What's only tested
+- Two threads run at once, in simulated orders, and on real threads with up to 256 MiB of state.
+- Each example above prints what it's said to. The server's requests see whole versions, while no
+  publish copies the state.
+- One side can be used, and can't be opened twice, before the other is open. A side can be dropped.
+- Other item types work, as does publishing inside `tasks.isolated`, and `new` doesn't panic.
+- Real memory follows the size, and small appends don't keep moving a copy. Nor does going back and
+  forth between two sizes, if the larger is at most four times the smaller. A wider swing can move a
+  copy at every publish.
+- Real memory comes back while a state rests. `new` frees a list's spare capacity and never holds
+  four copies, and the memory for the reader's ranges follows their number.
+- A skipped publish allocates nothing, even inside `tasks.isolated`.
+- A large publish doesn't keep the reader waiting for the lock.
+- A publish asks other cores for help only with a large job, and a small publish and its refresh are
+  quick.
 
-The tests also compare the package with a plain model that keeps every version.
-
-**Checked at run time:** a position outside the state's current size panics, as does passing another
-buffer's port. A skipped publish doesn't use its port, so it can't notice that.
+The tests also compare the package with a plain model that keeps every version. The panics for a bad
+position and for another buffer's port are checks that are made at run time.
